@@ -1,0 +1,18 @@
+// Larkhaven, the invented town that the exhibit shows.
+import ./town { Town }
+
+const residents = """
+    ~   ~   ~ 126 119 137 123 117 137 166   ~   ~ 159 157 126 143
+    ~ 129 123 119 126 170 166 166 165 127 132 150 156 164 165 119
+  148 151 142 125 148 133 200 201 174 147 174 151 175 180 158 146
+  147 138 124 138 185 159 188 258 209 198   ~   ~ 177 191 243 156
+  137 125 152 140 172 258 273 332 342 199   ~   ~ 170 215 264 207
+  126 132 126 151 149 253 341 381 325 287 162 173 240 243 203 212
+    ~ 149 162 137 144 191 196 236 279 199 164 170 181 220 166 144
+    ~   ~   ~ 121 179 155 151 147 147 159 216 190 179 196   ~   ~
+    ~   ~   ~   ~   ~ 131 176 126 155 181 175 237   ~   ~   ~   ~
+  """
+
+pub fn geography() -> Town { Town.from_drawing(residents) }
+
+expect geography().population() == 21_000
