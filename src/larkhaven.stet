@@ -1,6 +1,8 @@
 // Larkhaven, the invented town that the exhibit shows.
 import ./town { Town }
 
+const district_count = 7
+
 const residents = """
     ~   ~   ~ 126 119 137 123 117 137 166   ~   ~ 159 157 126 143
     ~ 129 123 119 126 170 166 166 165 127 132 150 156 164 165 119
@@ -13,6 +15,6 @@ const residents = """
     ~   ~   ~   ~   ~ 131 176 126 155 181 175 237   ~   ~   ~   ~
   """
 
-pub fn geography() -> Town { Town.from_drawing(residents) }
+pub fn geography() -> Town { Town.from_drawing(residents, district_count) }
 
-expect geography().population() == 21_000
+expect geography().population == 21_000
