@@ -1,4 +1,5 @@
 // Larkhaven, the invented town that the exhibit shows.
+import ./plan { Plan, StartingMap }
 import ./town { Town }
 
 const district_count = 7
@@ -15,6 +16,54 @@ const residents = """
     ~   ~   ~   ~   ~ 131 176 126 155 181 175 237   ~   ~   ~   ~
   """
 
+const wards = """
+  ~ ~ ~ 1 1 1 1 1 1 2 ~ ~ 2 2 2 2
+  ~ 3 3 1 1 1 1 1 1 2 2 2 2 2 2 2
+  3 3 3 3 3 1 1 1 1 2 2 2 2 2 2 2
+  3 3 3 3 3 1 1 1 4 4 ~ ~ 5 5 5 5
+  3 3 3 3 3 4 4 4 4 4 ~ ~ 5 5 5 5
+  3 3 3 6 6 4 4 4 4 7 7 7 5 5 5 5
+  ~ 3 3 6 6 6 6 6 6 7 7 7 7 5 5 5
+  ~ ~ ~ 6 6 6 6 6 6 7 7 7 7 7 ~ ~
+  ~ ~ ~ ~ ~ 6 6 6 6 7 7 7 ~ ~ ~ ~
+  """
+
+const strips = """
+  ~ ~ ~ 1 1 2 2 2 2 2 ~ ~ 3 3 4 4
+  ~ 1 1 1 1 2 2 2 2 3 3 3 3 3 4 4
+  1 1 1 1 1 2 2 2 2 3 3 3 3 4 4 4
+  1 1 1 1 1 2 2 2 2 3 ~ ~ 5 4 4 4
+  1 1 1 1 6 6 7 7 7 3 ~ ~ 5 4 4 4
+  1 1 6 6 6 6 7 7 7 3 5 5 5 5 4 4
+  ~ 1 6 6 6 6 6 7 7 3 5 5 5 5 4 4
+  ~ ~ ~ 6 6 6 6 7 7 3 5 5 5 5 ~ ~
+  ~ ~ ~ ~ ~ 6 6 7 7 3 5 5 ~ ~ ~ ~
+  """
+
+const bands = """
+  ~ ~ ~ 1 1 1 1 1 1 1 ~ ~ 2 2 2 2
+  ~ 1 1 1 1 1 1 1 2 2 2 2 2 2 2 2
+  3 3 3 3 3 3 1 1 2 2 2 2 2 2 2 2
+  3 3 3 3 3 3 3 1 1 1 ~ ~ 4 4 4 4
+  3 3 3 3 3 3 5 5 5 5 ~ ~ 4 4 4 4
+  6 6 6 6 6 5 5 5 5 5 5 5 4 4 4 4
+  ~ 6 6 6 6 6 6 6 6 6 6 7 7 4 4 4
+  ~ ~ ~ 6 6 6 7 7 7 7 7 7 7 7 ~ ~
+  ~ ~ ~ ~ ~ 7 7 7 7 7 7 7 ~ ~ ~ ~
+  """
+
 pub fn geography() -> Town { Town.from_drawing(residents, district_count) }
 
+pub fn starting_maps() -> List<StartingMap> {
+  town = Frozen.of(geography())
+  [("Wards", wards), ("Strips", strips), ("Bands", bands)].map(((name, drawing)) => {
+    StartingMap { name, plan: starting_plan(town, drawing) }
+  })
+}
+
+fn starting_plan(town: Frozen<Town>, drawing: Str) -> Plan {
+  Plan.from_drawing(town, drawing) catch flaw { panic("a starting map has a flaw: {flaw}") }
+}
+
 expect geography().population == 21_000
+expect starting_maps().map(start => start.name) == ["Wards", "Strips", "Bands"]

@@ -31,7 +31,7 @@ fn run_on_screen(edit state: Exhibit) -> ui.Ending {
 
 fn main() -> u8 {
   _ = cli.read<Options>("districts") catch e { return cli.report(e) }
-  var state = Exhibit.new(larkhaven.geography())
+  var state = Exhibit.new(larkhaven.starting_maps())
   ending = run_on_screen(edit state) catch e {
     return io.report(1, "districts: can't use the terminal: {e}")
   }

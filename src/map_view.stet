@@ -1,7 +1,8 @@
-// Draws the town. Each block takes a rectangle of cells, and shares its outermost cells with the
+// Draws a plan. Each block takes a rectangle of cells, and shares its outermost cells with the
 // blocks around it, which is where borders go.
 import extra/tui { Color, Frame, Style }
 import ./palette
+import ./plan { District, Plan }
 import ./town { BlockId, Town }
 
 // How many cells it is from one block to the next.
@@ -73,13 +74,16 @@ table line_glyph(up: Bool, down: Bool, left: Bool, right: Bool) -> Str? {
   true  | true  | true  | true  => "┼"
 }
 
-pub fn draw(edit frame: Frame, town: Town, scale: Scale) {
+fn district_of(plan: Plan, block: BlockId?) -> District? { plan.districts[try block] }
+
+pub fn draw(edit frame: Frame, plan: Plan, scale: Scale) {
+  town = plan.town
   (columns, rows) = scale.map_size(town)
   for row in 0..rows {
     for column in 0..columns {
       quarters = quarters_at(town, scale, column, row)
-      if quarters.line((a, b) => (a is none) != (b is none)) is some(shore) {
-        frame.put(column, row, shore, palette.ink(palette.border))
+      if quarters.line((a, b) => district_of(plan, a) != district_of(plan, b)) is some(border) {
+        frame.put(column, row, border, palette.ink(palette.border))
       } else if quarters.top_left is none {
         frame.put(column, row, ripple(column, row), palette.ink(palette.water))
       } else {

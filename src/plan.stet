@@ -62,6 +62,8 @@ spec fn is_step(town: Town, districts: [District], from: Int, to: Int) -> Bool {
   town.are_neighbors(from, to) and districts.get(from) == districts.get(to)
 }
 
+pub data StartingMap { name: Text, plan: Plan }
+
 pub type Flaw = wrong_block_count | unknown_district | unfair_size(District) | in_pieces(District)
 
 // Checks a proposal, which has a district for each block.

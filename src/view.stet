@@ -14,18 +14,20 @@ pub fn show(edit state: Exhibit) {
     ui.with_size((columns, rows) => page(state, columns, rows))
   })
 
+  if ui.is_pressed(:char('s')) { state.choose_next_start() }
   if ui.is_pressed(:char('q')) { ui.quit() }
 }
 
 fn page(state: Exhibit, columns: Size, rows: Size) {
-  scale = map_view.largest_scale(state.town, columns - side_columns, rows - other_rows)
+  plan = state.start().plan
+  scale = map_view.largest_scale(plan.town, columns - side_columns, rows - other_rows)
     else return ui.text("Please make the window at least 80 by 24, or press q to quit.")
 
-  (width, height) = scale.map_size(state.town)
+  (width, height) = scale.map_size(plan.town)
   ui.label("The Restless District Map", style: palette.bold_ink(palette.text))
   ui.canvas(width: :fixed(width), height: :fixed(height), (edit frame) => {
-    map_view.draw(edit frame, state.town, scale)
+    map_view.draw(edit frame, plan, scale)
   })
 
-  ui.label("q quit", style: palette.ink(palette.muted))
+  ui.label("s start: {state.start().name}   q quit", style: palette.ink(palette.muted))
 }
