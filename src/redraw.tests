@@ -1,0 +1,46 @@
+import random
+import ./larkhaven
+import ./small_towns { every_plan, renumbered, square }
+
+// Returns the plans that follow `start`, one after another.
+fn plans_after(start: Plan, count: Size, seed: Int) -> List<Plan> {
+  var rng = random.new(seed), current = start, plans = List<Plan>()
+  for _ in 0..count {
+    current = (find(current, edit rng) else panic("it found no new border")).plan
+    plans.push(current)
+  }
+
+  plans
+}
+
+fn different_maps(plans: [Plan]) -> Set<List<District>> {
+  Set.of(plans.map(each_plan => renumbered(each_plan.districts)))
+}
+
+test "each redraw in Larkhaven finds a new border" (seed: u32) {
+  start = larkhaven.starting_maps()[seed % 3].plan
+  var before = start
+  for after in plans_after(start, 10, seed) {
+    expect renumbered(after.districts) != renumbered(before.districts)
+    before = after
+  }
+}
+
+test "redrawing reaches every plan of a small town" {
+  town = square(3, districts: 3)
+  start = Plan.from_drawing(town, "1 1 1\n2 2 2\n3 3 3")
+  expect different_maps(plans_after(start, 300, 1)) == every_plan(town)
+}
+
+// OEIS A172477 gives the count.
+test "redrawing reaches all 117 ways to divide a square of 16 blocks into 4" {
+  start = Plan.from_drawing(square(4, districts: 4), "1 2 3 4\n".repeat(4))
+  expect different_maps(plans_after(start, 6000, 1)).size == 117
+}
+
+test "it gives up on a town that has only one plan" {
+  var rng = random.new(1)
+  street = Frozen.of(Town.from_drawing("5 5 5 5", 2))
+  expect find(Plan.from_drawing(street, "1 1 2 2"), edit rng) is none
+  expect find(Plan.from_drawing(square(2, districts: 1), "1 1\n1 1"), edit rng) is none
+}
