@@ -1,14 +1,50 @@
 // The state of the exhibit, and what a visitor can do to it. It knows nothing about the screen.
 import ./plan { StartingMap }
+import ./walk { Stage, Walk }
 
-pub type Exhibit { starts: List<StartingMap>, chosen: Size = 0 } where chosen < starts.size
+pub table Pace | beat: Duration | stages_per_beat: Size {
+  slow         | 900ms          | 1
+  steady       | 350ms          | 1
+  brisk        | 120ms          | 1
+  racing       | 150ms          | 60
+}
 
-pub fn Exhibit.new(take starts: List<StartingMap>) -> Exhibit {
+// A beat is the passing of time. A visitor does the rest.
+pub type Event = beat | toggle_pause | faster | slower | next_start
+
+pub type Exhibit {
+  starts: List<StartingMap>,
+  chosen: Size = 0,
+  pub readonly walk: Walk,
+  pub readonly pace: Pace = :steady,
+  pub readonly is_paused: Bool = false,
+} where chosen < starts.size
+
+pub fn Exhibit.new(take starts: List<StartingMap>, seed: Int) -> Exhibit {
   require not starts.is_empty()
 
-  Exhibit { starts }
+  walk = Walk.new(starts[0].plan, seed)
+  Exhibit { starts, walk }
 }
 
 pub fn Exhibit.start(self) -> read StartingMap { @starts[@chosen] }
 
-pub fn Exhibit.choose_next_start(edit self) { @chosen = (@chosen + 1) % @starts.size }
+// A pause always shows a whole plan. So does racing, where the stages would only flicker.
+pub fn Exhibit.visible_stage(self) -> Stage {
+  if @is_paused or @pace is :racing { :settled } else { @walk.stage }
+}
+
+pub fn Exhibit.apply(edit self, event: Event) {
+  match event {
+    :beat => if not @is_paused {
+      for _ in 0..@pace.stages_per_beat { _ = @walk.advance() }
+    }
+    :toggle_pause => @is_paused = not @is_paused
+    :faster => @pace = Pace.all.get(Int(@pace) + 1) else @pace
+    :slower => @pace = Pace.all.get(Int(@pace) - 1) else @pace
+    :next_start => {
+      @chosen = (@chosen + 1) % @starts.size
+      @walk.restart(@start().plan)
+    }
+  }
+}

@@ -1,4 +1,4 @@
-// districts
+// districts [--seed N]
 //
 // Runs the exhibit on the terminal until someone quits.
 import cli
@@ -11,7 +11,11 @@ import ./larkhaven
 import ./view
 
 // Redraws the districts of an invented town, and tallies how the same votes turn out.
-data Options is cli.Cli {}
+data Options {
+  seed: Int?,  // draw the same series of maps as another run with this number
+}
+
+Options is cli.Cli { seed as "--seed N" }
 
 // How long the program has to finish after a signal such as SIGTERM.
 const time_to_stop = 5s
@@ -19,9 +23,11 @@ const time_to_stop = 5s
 // Takes over the terminal, runs the view until it ends, and then puts the terminal back.
 fn run_on_screen(edit state: Exhibit) -> ui.Ending {
   (ending, received) = terminal.full_screen(time_to_stop, screen => with ScreenIo = screen.io() {
-    ui.run(edit state, (edit draft, edit provider) => with ui.View = edit provider {
-      view.show(edit draft)
-    })
+    ui.run(
+      edit state,
+      ui.Options { uses_mouse: false },
+      (edit draft, edit provider) => with ui.View = edit provider { view.show(edit draft) },
+    )
   })
 
   // If a signal stopped the program, it exits by that signal once main has returned.
@@ -30,8 +36,9 @@ fn run_on_screen(edit state: Exhibit) -> ui.Ending {
 }
 
 fn main() -> u8 {
-  _ = cli.read<Options>("districts") catch e { return cli.report(e) }
-  var state = Exhibit.new(larkhaven.starting_maps())
+  options = cli.read<Options>("districts") catch e { return cli.report(e) }
+  seed = options.seed else Random.below(Int.max_value())
+  var state = Exhibit.new(larkhaven.starting_maps(), seed)
   ending = run_on_screen(edit state) catch e {
     return io.report(1, "districts: can't use the terminal: {e}")
   }

@@ -4,6 +4,7 @@ import extra/tui { Color, Frame, Style }
 import ./palette
 import ./plan { District, Plan }
 import ./town { BlockId, Town }
+import ./walk { Stage }
 
 // How many cells it is from one block to the next.
 pub data Scale { across: Int, down: Int }
@@ -74,23 +75,45 @@ table line_glyph(up: Bool, down: Bool, left: Bool, right: Bool) -> Str? {
   true  | true  | true  | true  => "┼"
 }
 
-fn district_of(plan: Plan, block: BlockId?) -> District? { plan.districts[try block] }
+pub data Scene { plan: read Plan, stage: Stage }
 
-pub fn draw(edit frame: Frame, plan: Plan, scale: Scale) {
-  town = plan.town
+// Returns none for water. Two districts that have merged count as the first of them.
+fn Scene.region_of(self, block: BlockId?) -> District? {
+  district = @plan.districts[try block]
+  if @stage is :merged(found) and found.pair.has(district) { found.pair.first } else { district }
+}
+
+fn Scene.is_fresh_border(self, a: BlockId?, b: BlockId?) -> Bool {
+  :split(pair) = @stage else return false
+  (some(one), some(other)) = (@region_of(a), @region_of(b)) else return false
+  one != other and pair.has(one) and pair.has(other)
+}
+
+fn Scene.fill(self, region: District) -> Color {
+  if @stage is :merged(found) and found.pair.has(region) { palette.merged } else { palette.land }
+}
+
+pub fn draw(edit frame: Frame, scene: Scene, scale: Scale) {
+  town = scene.plan.town
   (columns, rows) = scale.map_size(town)
   for row in 0..rows {
     for column in 0..columns {
       quarters = quarters_at(town, scale, column, row)
-      if quarters.line((a, b) => district_of(plan, a) != district_of(plan, b)) is some(border) {
-        frame.put(column, row, border, palette.ink(palette.border))
-      } else if quarters.top_left is none {
-        frame.put(column, row, ripple(column, row), palette.ink(palette.water))
+      if border_at(scene, quarters) is some((line, style)) {
+        frame.put(column, row, line, style)
+      } else if scene.region_of(quarters.top_left) is some(region) {
+        frame.put(column, row, " ", Style { background: scene.fill(region) })
       } else {
-        frame.put(column, row, " ", Style { background: palette.land })
+        frame.put(column, row, ripple(column, row), palette.ink(palette.water))
       }
     }
   }
+}
+
+fn border_at(scene: Scene, quarters: Quarters) -> (Str, Style)? {
+  line = try quarters.line((a, b) => scene.region_of(a) != scene.region_of(b))
+  is_fresh = quarters.line((a, b) => scene.is_fresh_border(a, b)) is not none
+  (line, if is_fresh { palette.fresh_border } else { palette.ink(palette.border) })
 }
 
 fn ripple(column: Int, row: Int) -> Str {

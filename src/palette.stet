@@ -7,7 +7,10 @@ pub const text: Color = :numbered(253)
 pub const muted: Color = :numbered(246)
 pub const border: Color = :numbered(250)
 pub const land: Color = :numbered(238)
+pub const merged: Color = :numbered(241)
 pub const water: Color = :numbered(24)
+
+pub const fresh_border = Style { color: :numbered(231), background: :numbered(162), bold: true }
 
 pub fn ink(color: Color) -> Style { Style { color, background: paper } }
 

@@ -1,12 +1,21 @@
 // What the screen shows, and what each key does.
 import extra/term_ui as ui
-import ./exhibit { Exhibit }
-import ./map_view
+import ./exhibit { Event, Exhibit }
+import ./map_view { Scene }
 import ./palette
 
 // The rows above and below the map, and the columns beside it.
 const other_rows = 5
 const side_columns = 31
+
+// = shares a key with +, and saves the visitor from holding Shift.
+const keys: List<(Char, Event)> = [
+  (' ', :toggle_pause),
+  ('+', :faster),
+  ('=', :faster),
+  ('-', :slower),
+  ('s', :next_start),
+]
 
 // This runs again after every key or timer, so it changes the state only inside a handler.
 pub fn show(edit state: Exhibit) {
@@ -14,20 +23,41 @@ pub fn show(edit state: Exhibit) {
     ui.with_size((columns, rows) => page(state, columns, rows))
   })
 
-  if ui.is_pressed(:char('s')) { state.choose_next_start() }
+  if not state.is_paused and ui.every("beat", state.pace.beat) { state.apply(:beat) }
+  for (key, event) in keys {
+    if ui.is_pressed(:char(key)) { state.apply(event) }
+  }
+
   if ui.is_pressed(:char('q')) { ui.quit() }
 }
 
 fn page(state: Exhibit, columns: Size, rows: Size) {
-  plan = state.start().plan
+  plan = state.walk.plan
   scale = map_view.largest_scale(plan.town, columns - side_columns, rows - other_rows)
     else return ui.text("Please make the window at least 80 by 24, or press q to quit.")
 
   (width, height) = scale.map_size(plan.town)
   ui.label("The Restless District Map", style: palette.bold_ink(palette.text))
   ui.canvas(width: :fixed(width), height: :fixed(height), (edit frame) => {
-    map_view.draw(edit frame, plan, scale)
+    map_view.draw(edit frame, Scene { plan, stage: state.visible_stage() }, scale)
   })
 
-  ui.label("s start: {state.start().name}   q quit", style: palette.ink(palette.muted))
+  key_hints([("s", "start: {state.start().name}")])
+  key_hints([
+    ("space", if state.is_paused { "resume" } else { "pause" }),
+    ("+ -", "pace: {state.pace.name}"),
+    ("q", "quit"),
+  ])
+}
+
+fn key_hints(hints: [(Text, Text)]) {
+  ui.row(
+    gap: 3,
+    () => for (key, action) in hints {
+      ui.row(gap: 1, () => {
+        ui.label(key, style: palette.bold_ink(palette.text))
+        ui.label(action, style: palette.ink(palette.muted))
+      })
+    },
+  )
 }

@@ -4,7 +4,10 @@ import ./larkhaven
 type Kiosk { state: Exhibit, session: ui.Session }
 
 fn Kiosk.new(columns: Int = 80, rows: Int = 24) -> Kiosk {
-  Kiosk { state: Exhibit.new(larkhaven.starting_maps()), session: ui.Session.new((columns, rows)) }
+  Kiosk {
+    state: Exhibit.new(larkhaven.starting_maps(), seed: 1),
+    session: ui.Session.new((columns, rows)),
+  }
 }
 
 fn Kiosk.screen(edit self) -> Text {
@@ -16,6 +19,17 @@ fn Kiosk.screen(edit self) -> Text {
 fn Kiosk.press(edit self, keys: Str) -> ignorable Text {
   @session.send_keys(keys)
   @screen()
+}
+
+// Returns the screen after the timer has fired this many times.
+fn Kiosk.wait(edit self, beats: Size) -> ignorable Text {
+  var screen = @screen()
+  for _ in 0..beats {
+    @session.advance(@state.pace.beat)
+    screen = @screen()
+  }
+
+  screen
 }
 
 fn screen_of_size(columns: Int, rows: Int) -> Text {
@@ -39,4 +53,19 @@ test "s goes through the starting maps" {
   expect first.contains("Wards")
   expect kiosk.press("s").contains("Strips")
   expect kiosk.press("ss") == first
+}
+
+test "the map changes by itself, except during a pause" {
+  var kiosk = Kiosk()
+  expect kiosk.screen() != kiosk.wait(3)
+
+  paused = kiosk.press(" ")
+  expect paused.contains("resume") and kiosk.wait(5) == paused
+  expect kiosk.press(" ") != kiosk.wait(3)
+}
+
+test "+ and - change the pace" {
+  var kiosk = Kiosk()
+  expect kiosk.press("+=").contains("pace: racing")
+  expect kiosk.press("-").contains("pace: brisk")
 }

@@ -1,0 +1,34 @@
+import ./larkhaven
+
+fn after(events: [Event]) -> Exhibit {
+  var state = Exhibit.new(larkhaven.starting_maps(), seed: 1)
+  for event in events { state.apply(event) }
+  state
+}
+
+fn Exhibit.is_at_start(self) -> Bool { @walk.plan.districts == @start().plan.districts }
+
+test "districts merge on one beat, split on the next, and then settle" {
+  expect after([:beat]).visible_stage() is :merged(_) and after([:beat]).is_at_start()
+  expect after([:beat, :beat]).visible_stage() is :split(_)
+    and not after([:beat, :beat]).is_at_start()
+  expect after([:beat, :beat, :beat]).visible_stage() is :settled
+}
+
+test "a pause shows a whole plan, and the walk goes on from where it was" {
+  paused = after([:beat, :toggle_pause, :beat, :beat])
+  expect paused.visible_stage() is :settled and paused.is_at_start()
+
+  resumed = after([:beat, :toggle_pause, :beat, :toggle_pause, :beat])
+  expect resumed.walk.plan.districts == after([:beat, :beat]).walk.plan.districts
+}
+
+test "the pace stops at each end of its range" {
+  expect after([:slower, :slower]).pace is :slow
+  expect after([:faster, :faster, :faster]).pace is :racing
+}
+
+test "choosing a starting map begins the walk there, even in the middle of a merge" {
+  state = after([:beat, :next_start, :beat])
+  expect state.start().name == "Strips" and state.is_at_start()
+}

@@ -1,0 +1,34 @@
+// An endless walk from plan to plan, taken in stages so that a visitor can follow it. A Walk holds
+// everything that decides where lines are drawn.
+import random { Rng }
+import ./plan { Plan }
+import ./redraw { Pair, Redraw }
+
+// While two districts are shown merged, the walk is still at the plan from before they merged.
+pub type Stage = settled | merged(Redraw) | split(Pair)
+
+pub type Walk { pub readonly plan: Plan, pub readonly stage: Stage = :settled, rng: Rng }
+
+pub fn Walk.new(take start: Plan, seed: i128) -> Walk {
+  Walk { plan: start, rng: random.new(seed) }
+}
+
+// Begins another walk, which makes its own random choices.
+pub fn Walk.restart(edit self, take start: Plan) { self = Walk.new(start, @rng.next()) }
+
+// Moves on by one stage, and returns whether that arrived at the next plan.
+pub fn Walk.advance(edit self) -> Bool {
+  claim result == (old @stage is :merged(_))
+  claim identical(@plan, if old @stage is :merged(found) { found.plan } else { old @plan })
+
+  match @stage {
+    :settled => if redraw.find(@plan, edit @rng) is some(found) { @stage = :merged(found) }
+    :merged(found) => {
+      (@plan, @stage) = (found.plan, :split(found.pair))
+      return true
+    }
+    :split(_) => @stage = :settled
+  }
+
+  false
+}
