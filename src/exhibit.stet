@@ -1,4 +1,5 @@
 // The state of the exhibit, and what a visitor can do to it. It knows nothing about the screen.
+import ./election { Election }
 import ./plan { StartingMap }
 import ./walk { Stage, Walk }
 
@@ -15,16 +16,17 @@ pub type Event = beat | toggle_pause | faster | slower | next_start
 pub type Exhibit {
   starts: List<StartingMap>,
   chosen: Size = 0,
+  pub readonly election: Election,
   pub readonly walk: Walk,
   pub readonly pace: Pace = :steady,
   pub readonly is_paused: Bool = false,
 } where chosen < starts.size
 
-pub fn Exhibit.new(take starts: List<StartingMap>, seed: Int) -> Exhibit {
+pub fn Exhibit.new(take starts: List<StartingMap>, take election: Election, seed: Int) -> Exhibit {
   require not starts.is_empty()
 
   walk = Walk.new(starts[0].plan, seed)
-  Exhibit { starts, walk }
+  Exhibit { starts, election, walk }
 }
 
 pub fn Exhibit.start(self) -> read StartingMap { @starts[@chosen] }

@@ -1,7 +1,8 @@
 import ./larkhaven
+import ./larkhaven_votes
 
 fn after(events: [Event]) -> Exhibit {
-  var state = Exhibit.new(larkhaven.starting_maps(), seed: 1)
+  var state = Exhibit.new(larkhaven.starting_maps(), larkhaven_votes.votes(), seed: 1)
   for event in events { state.apply(event) }
   state
 }

@@ -8,6 +8,7 @@ import terminal
 import extra/term_ui as ui
 import ./exhibit { Exhibit }
 import ./larkhaven
+import ./larkhaven_votes
 import ./view
 
 // Redraws the districts of an invented town, and tallies how the same votes turn out.
@@ -38,7 +39,7 @@ fn run_on_screen(edit state: Exhibit) -> ui.Ending {
 fn main() -> u8 {
   options = cli.read<Options>("districts") catch e { return cli.report(e) }
   seed = options.seed else Random.below(Int.max_value())
-  var state = Exhibit.new(larkhaven.starting_maps(), seed)
+  var state = Exhibit.new(larkhaven.starting_maps(), larkhaven_votes.votes(), seed)
   ending = run_on_screen(edit state) catch e {
     return io.report(1, "districts: can't use the terminal: {e}")
   }

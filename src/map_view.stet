@@ -1,6 +1,7 @@
 // Draws a plan. Each block takes a rectangle of cells, and shares its outermost cells with the
 // blocks around it, which is where borders go.
 import extra/tui { Color, Frame, Style }
+import ./election { Election, Party, Votes }
 import ./palette
 import ./plan { District, Plan }
 import ./town { BlockId, Town }
@@ -22,6 +23,10 @@ const scales = [
 // Returns the columns and rows that the map takes.
 pub fn Scale.map_size(self, town: Town) -> (Size, Size) {
   (town.columns * @across + 1, town.rows * @down + 1)
+}
+
+fn Scale.is_center(self, column: Int, row: Int) -> Bool {
+  column % @across == @across / 2 and row % @down == @down / 2
 }
 
 pub fn largest_scale(town: Town, columns: Int, rows: Int) -> Scale? {
@@ -75,7 +80,7 @@ table line_glyph(up: Bool, down: Bool, left: Bool, right: Bool) -> Str? {
   true  | true  | true  | true  => "┼"
 }
 
-pub data Scene { plan: read Plan, stage: Stage }
+pub data Scene { plan: read Plan, stage: Stage, election: read Election }
 
 // Returns none for water. Two districts that have merged count as the first of them.
 fn Scene.region_of(self, block: BlockId?) -> District? {
@@ -89,20 +94,26 @@ fn Scene.is_fresh_border(self, a: BlockId?, b: BlockId?) -> Bool {
   one != other and pair.has(one) and pair.has(other)
 }
 
-fn Scene.fill(self, region: District) -> Color {
-  if @stage is :merged(found) and found.pair.has(region) { palette.merged } else { palette.land }
+// Returns the color of each district, which shows who wins it.
+fn Scene.fills(self) -> List<Color> {
+  var fills = @election.winners(@plan).map(winner => palette.deep(winner))
+  if @stage is :merged(found) { fills[found.pair.first] = palette.merged }
+  fills
 }
 
 pub fn draw(edit frame: Frame, scene: Scene, scale: Scale) {
   town = scene.plan.town
+  fills = scene.fills()
   (columns, rows) = scale.map_size(town)
   for row in 0..rows {
     for column in 0..columns {
       quarters = quarters_at(town, scale, column, row)
       if border_at(scene, quarters) is some((line, style)) {
         frame.put(column, row, line, style)
-      } else if scene.region_of(quarters.top_left) is some(region) {
-        frame.put(column, row, " ", Style { background: scene.fill(region) })
+      } else if quarters.top_left is some(block) and scene.region_of(block) is some(region) {
+        votes = scene.election.in_block(block)
+        style = Style { color: palette.bright(votes.leader()), background: fills[region] }
+        frame.put(column, row, if scale.is_center(column, row) { mark(votes) } else { " " }, style)
       } else {
         frame.put(column, row, ripple(column, row), palette.ink(palette.water))
       }
@@ -114,6 +125,22 @@ fn border_at(scene: Scene, quarters: Quarters) -> (Str, Style)? {
   line = try quarters.line((a, b) => scene.region_of(a) != scene.region_of(b))
   is_fresh = quarters.line((a, b) => scene.is_fresh_border(a, b)) is not none
   (line, if is_fresh { palette.fresh_border } else { palette.ink(palette.border) })
+}
+
+// A party that leads a block by this many votes gets a large mark there.
+const large_lead = 20
+
+fn mark(votes: Votes) -> Str {
+  mark_glyph(votes.leader(), is_large: (votes.amber - votes.teal).abs() >= large_lead)
+}
+
+// The parties differ in shape, for visitors who can't tell their colors apart.
+table mark_glyph(leader: Party?, is_large: Bool) -> Str {
+  some(:amber) | true  => "●"
+  some(:amber) | false => "•"
+  some(:teal)  | true  => "▲"
+  some(:teal)  | false => "▴"
+  none         | _     => "="
 }
 
 fn ripple(column: Int, row: Int) -> Str {

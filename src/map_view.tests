@@ -8,31 +8,33 @@ fn stairs() -> Plan {
 fn drawn(stage: Stage) -> Frame {
   var frame = Frame.new((10, 7))
   plan = stairs()
-  draw(edit frame, Scene { plan, stage }, Scale { across: 3, down: 2 })
+  amber_votes = [90, 90, 10, 55, 10, 45, 50, 50, 50]
+  election = Election.new(amber_votes.map(amber => Votes { amber, teal: 100 - amber }))
+  draw(edit frame, Scene { plan, stage, election }, Scale { across: 3, down: 2 })
   frame
 }
 
 test "borders run between districts and along the shore, and nowhere else" {
   expect drawn(:settled).text().trim_end() == """
     ╭─────┬──╮
-    │     │  │
+    │●  ● │▲ │
     │  ╭──╯  │
-    │  │     │
+    │• │▲  ▴ │
     ├──┴─────┤
-    │        │
+    │=  =  = │
     ╰────────╯
     """
 }
 
-test "merged districts have no border between them" {
+test "merged districts have no border between them, and their voters stay put" {
   frame = drawn(:merged(Redraw { pair: Pair { first: 0, second: 1 }, plan: stairs() }))
   expect frame.text().trim_end() == """
     ╭────────╮
+    │●  ●  ▲ │
     │        │
-    │        │
-    │        │
+    │•  ▲  ▴ │
     ├────────┤
-    │        │
+    │=  =  = │
     ╰────────╯
     """
 }
@@ -41,4 +43,10 @@ test "only the border that was just drawn stands out" {
   rows = drawn(:split(Pair { first: 0, second: 1 })).runs()
   fresh = rows.flat_map(runs => runs.filter(run => run.style == palette.fresh_border))
   expect fresh.map(run => run.text) == ["┬", "│", "╭──╯", "│", "┴"]
+}
+
+test "a district takes the color of its winner" {
+  rows = drawn(:settled).runs()
+  backgrounds = [rows[1][1], rows[3][3], rows[5][1]].map(run => run.style.background)
+  expect backgrounds == [palette.deep(:amber), palette.deep(:teal), palette.deep(none)]
 }

@@ -3,10 +3,13 @@ import extra/term_ui as ui
 import ./exhibit { Event, Exhibit }
 import ./map_view { Scene }
 import ./palette
+import ./plan { tolerance_percent }
+import ./result_view
 
 // The rows above and below the map, and the columns beside it.
 const other_rows = 5
 const side_columns = 31
+const max_side_columns = 52
 
 // = shares a key with +, and saves the visitor from holding Shift.
 const keys: List<(Char, Event)> = [
@@ -37,11 +40,53 @@ fn page(state: Exhibit, columns: Size, rows: Size) {
     else return ui.text("Please make the window at least 80 by 24, or press q to quit.")
 
   (width, height) = scale.map_size(plan.town)
-  ui.label("The Restless District Map", style: palette.bold_ink(palette.text))
-  ui.canvas(width: :fixed(width), height: :fixed(height), (edit frame) => {
-    map_view.draw(edit frame, Scene { plan, stage: state.visible_stage() }, scale)
+  scene = Scene { plan, stage: state.visible_stage(), election: state.election }
+  ui.spacer()
+  ui.row(() => {
+    ui.spacer()
+    ui.column(width: :fixed(min(columns, width + max_side_columns)), () => {
+      heading(state)
+      ui.row(height: :fixed(height), gap: 1, () => {
+        ui.canvas(width: :fixed(width), (edit frame) => map_view.draw(edit frame, scene, scale))
+        ui.column(width: :fill, () => result_view.show(state.election, plan))
+      })
+
+      footer(state)
+    })
+
+    ui.spacer()
   })
 
+  ui.spacer()
+}
+
+fn heading(state: Exhibit) {
+  ui.row(gap: 2, () => {
+    ui.label("The Restless District Map", style: palette.bold_ink(palette.text))
+    ui.label(narration(state), style: palette.ink(palette.muted))
+  })
+}
+
+fn narration(state: Exhibit) -> Str {
+  if state.is_paused { return "Paused." }
+  if state.pace is :racing { return "Racing through the maps…" }
+  match state.walk.stage {
+    :merged(_) => "Two neighboring districts merge…"
+    :split(_) => "…and split again along a new border."
+    :settled => "No voter has moved or changed sides."
+  }
+}
+
+fn footer(state: Exhibit) {
+  muted = palette.ink(palette.muted)
+  ui.label(
+    "Marks show who leads in each block of Larkhaven: ● ▲ by a lot, • ▴ by a little.",
+    style: muted,
+  )
+  ui.label(
+    "Lines ignore votes. Districts stay connected and within {tolerance_percent}% of equal population.",
+    style: muted,
+  )
   key_hints([("s", "start: {state.start().name}")])
   key_hints([
     ("space", if state.is_paused { "resume" } else { "pause" }),

@@ -1,11 +1,12 @@
 // A Session runs the view with no terminal.
 import ./larkhaven
+import ./larkhaven_votes
 
 type Kiosk { state: Exhibit, session: ui.Session }
 
 fn Kiosk.new(columns: Int = 80, rows: Int = 24) -> Kiosk {
   Kiosk {
-    state: Exhibit.new(larkhaven.starting_maps(), seed: 1),
+    state: Exhibit.new(larkhaven.starting_maps(), larkhaven_votes.votes(), seed: 1),
     session: ui.Session.new((columns, rows)),
   }
 }
@@ -68,4 +69,11 @@ test "+ and - change the pace" {
   var kiosk = Kiosk()
   expect kiosk.press("+=").contains("pace: racing")
   expect kiosk.press("-").contains("pace: brisk")
+}
+
+test "the seats follow the map, and the votes don't" {
+  var kiosk = Kiosk()
+  expect kiosk.screen().contains("Amber 3 ● ● ● ▲ ▲ ▲ ▲ 4 Teal")
+  expect kiosk.press("s").contains("Amber 4 ● ● ● ● ▲ ▲ ▲ 3 Teal")
+  expect kiosk.wait(9).contains("● Amber 7,944  ▲ Teal 7,762")
 }

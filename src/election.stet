@@ -1,0 +1,79 @@
+// One election's votes, and who wins with them under a plan. Nothing changes an Election once it's
+// made.
+import ./plan { District, Plan }
+import ./town { BlockId }
+
+pub table Party | title: Str {
+  amber         | "Amber"
+  teal          | "Teal"
+}
+
+pub data Votes { amber: Size = 0, teal: Size = 0 }
+
+// Nobody leads in a tie.
+pub fn Votes.leader(self) -> Party? {
+  if @amber > @teal { :amber } else if @teal > @amber { :teal } else { none }
+}
+
+pub type Election { by_block: List<Votes> }
+
+pub fn Election.new(take by_block: List<Votes>) -> Election { Election { by_block } }
+
+pub fn Election.in_block(self, block: BlockId) -> Votes { @by_block[block] }
+
+pub fn Election.in_town(self) -> Votes {
+  Votes { amber: @by_block.sum(votes => votes.amber), teal: @by_block.sum(votes => votes.teal) }
+}
+
+// How many more votes Amber has than Teal in a district, among the town's first `count` blocks.
+spec fn Election.amber_lead(self, plan: Plan, district: Int, count: Int) -> Int {
+  range_list(0, count).sum(block => {
+    if plan.districts.get(block) == district and @by_block.get(block) is some(votes) {
+      votes.amber - votes.teal
+    } else {
+      0
+    }
+  })
+}
+
+pub fn Election.winner(self, plan: Plan, district: District) -> Party? {
+  require @by_block.size == plan.districts.size
+
+  claim (result == :amber) == (@amber_lead(plan, district, plan.districts.size) > 0)
+  claim (result == :teal) == (@amber_lead(plan, district, plan.districts.size) < 0)
+
+  var total = Votes {}
+  for block, votes in @by_block {
+    invariant total.amber - total.teal == @amber_lead(plan, district, block)
+
+    if plan.districts[block] != district { continue }
+    total.amber += votes.amber
+    total.teal += votes.teal
+  }
+
+  total.leader()
+}
+
+// Returns the winner of each district in turn.
+pub fn Election.winners(self, plan: Plan) -> List<Party?> {
+  List.filled_by(plan.town.district_count, district => @winner(plan, district))
+}
+
+// How many of the first `count` districts give Amber more votes than Teal.
+pub spec fn Election.amber_majorities(self, plan: Plan, count: Int) -> Int {
+  range_list(0, count).count(district => @amber_lead(plan, district, plan.districts.size) > 0)
+}
+
+// This is a plan's result, as the chart counts it.
+pub fn Election.amber_seats(self, plan: Plan) -> Size {
+  claim result == @amber_majorities(plan, plan.town.district_count)
+
+  var seats = 0
+  for district in 0..plan.town.district_count {
+    invariant seats == @amber_majorities(plan, district)
+
+    if @winner(plan, district) == :amber { seats += 1 }
+  }
+
+  seats
+}
