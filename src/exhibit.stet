@@ -1,6 +1,7 @@
 // The state of the exhibit, and what a visitor can do to it. It knows nothing about the screen.
 import ./election { Election }
-import ./plan { StartingMap }
+import ./plan { Plan, StartingMap }
+import ./tally { Tally }
 import ./walk { Stage, Walk }
 
 pub table Pace | beat: Duration | stages_per_beat: Size {
@@ -18,15 +19,27 @@ pub type Exhibit {
   chosen: Size = 0,
   pub readonly election: Election,
   pub readonly walk: Walk,
+  pub readonly tally: Tally,
   pub readonly pace: Pace = :steady,
   pub readonly is_paused: Bool = false,
 } where chosen < starts.size
+  // The chart counts each map of this walk once, under its true result, and counts nothing else.
+  claim every seats, count in @tally.counts {
+    count == @walk.visited.count(
+      plan => @election.amber_majorities(plan, plan.town.district_count) == seats
+    )
+  }
 
 pub fn Exhibit.new(take starts: List<StartingMap>, take election: Election, seed: Int) -> Exhibit {
   require not starts.is_empty()
 
   walk = Walk.new(starts[0].plan, seed)
-  Exhibit { starts, election, walk }
+  tally = first_tally(walk.plan, election)
+  Exhibit { starts, election, walk, tally }
+}
+
+fn first_tally(start: Plan, election: Election) -> Tally {
+  Tally.new(start.town.district_count, election.amber_seats(start))
 }
 
 pub fn Exhibit.start(self) -> read StartingMap { @starts[@chosen] }
@@ -39,14 +52,23 @@ pub fn Exhibit.visible_stage(self) -> Stage {
 pub fn Exhibit.apply(edit self, event: Event) {
   match event {
     :beat => if not @is_paused {
-      for _ in 0..@pace.stages_per_beat { _ = @walk.advance() }
+      for _ in 0..@pace.stages_per_beat { @advance() }
     }
     :toggle_pause => @is_paused = not @is_paused
     :faster => @pace = Pace.all.get(Int(@pace) + 1) else @pace
     :slower => @pace = Pace.all.get(Int(@pace) - 1) else @pace
     :next_start => {
       @chosen = (@chosen + 1) % @starts.size
-      @walk.restart(@start().plan)
+      @begin_again()
     }
   }
+}
+
+fn Exhibit.advance(edit self) {
+  if @walk.advance() { @tally.add(@election.amber_seats(@walk.plan)) }
+}
+
+fn Exhibit.begin_again(edit self) {
+  @walk.restart(@start().plan)
+  @tally = first_tally(@walk.plan, @election)
 }

@@ -33,3 +33,17 @@ test "choosing a starting map begins the walk there, even in the middle of a mer
   state = after([:beat, :next_start, :beat])
   expect state.start().name == "Strips" and state.is_at_start()
 }
+
+test "a map is counted when its new border appears" {
+  expect after([:beat]).tally.counts == [0, 0, 0, 1, 0, 0, 0, 0]
+  expect after([:beat, :beat]).tally.map_count() == 2
+  expect after([:beat, :beat, :beat, :beat]).tally.map_count() == 2
+  expect after([:faster, :faster, :beat]).tally.map_count() == 21
+}
+
+test "a pause keeps the chart, and another starting map begins it again" {
+  expect after([:beat, :beat, :toggle_pause, :beat, :toggle_pause]).tally.map_count() == 2
+
+  tally = after([:beat, :beat, :next_start]).tally
+  expect tally.counts == [0, 0, 0, 0, 1, 0, 0, 0] and tally.start_seats == 4
+}

@@ -8,6 +8,8 @@ pub const text: Color = :numbered(253)
 pub const muted: Color = :numbered(246)
 pub const border: Color = :numbered(250)
 pub const merged: Color = :numbered(241)
+pub const bar: Color = :numbered(137)
+pub const start: Color = :numbered(213)
 pub const water: Color = :numbered(24)
 
 pub const fresh_border = Style { color: paper, background: :numbered(230), bold: true }

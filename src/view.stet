@@ -1,5 +1,6 @@
 // What the screen shows, and what each key does.
 import extra/term_ui as ui
+import ./chart_view
 import ./exhibit { Event, Exhibit }
 import ./map_view { Scene }
 import ./palette
@@ -48,7 +49,11 @@ fn page(state: Exhibit, columns: Size, rows: Size) {
       heading(state)
       ui.row(height: :fixed(height), gap: 1, () => {
         ui.canvas(width: :fixed(width), (edit frame) => map_view.draw(edit frame, scene, scale))
-        ui.column(width: :fill, () => result_view.show(state.election, plan))
+        ui.column(width: :fill, () => {
+          result_view.show(state.election, plan)
+          ui.label("")
+          chart_view.show(state.tally, state.election.amber_seats(plan))
+        })
       })
 
       footer(state)

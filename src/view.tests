@@ -77,3 +77,9 @@ test "the seats follow the map, and the votes don't" {
   expect kiosk.press("s").contains("Amber 4 ● ● ● ● ▲ ▲ ▲ 3 Teal")
   expect kiosk.wait(9).contains("● Amber 7,944  ▲ Teal 7,762")
 }
+
+test "the chart grows as maps are visited, and calls them a sample" {
+  var kiosk = Kiosk()
+  expect kiosk.screen().contains("in a sample of 1 map\n") and kiosk.screen().contains("start ▶3│")
+  expect kiosk.wait(9).contains("in a sample of 4 maps") and kiosk.screen().contains("start ▶3│")
+}

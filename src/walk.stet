@@ -7,10 +7,16 @@ import ./redraw { Pair, Redraw }
 // While two districts are shown merged, the walk is still at the plan from before they merged.
 pub type Stage = settled | merged(Redraw) | split(Pair)
 
-pub type Walk { pub readonly plan: Plan, pub readonly stage: Stage = :settled, rng: Rng }
+pub type Walk {
+  pub readonly plan: Plan,
+  pub readonly stage: Stage = :settled,
+  // Every plan that this walk has been at, in order.
+  pub readonly visited: ProofOnly<List<Plan>>,
+  rng: Rng,
+}
 
 pub fn Walk.new(take start: Plan, seed: i128) -> Walk {
-  Walk { plan: start, rng: random.new(seed) }
+  Walk { plan: start, visited: proof_only([start]), rng: random.new(seed) }
 }
 
 // Begins another walk, which makes its own random choices.
@@ -20,11 +26,13 @@ pub fn Walk.restart(edit self, take start: Plan) { self = Walk.new(start, @rng.n
 pub fn Walk.advance(edit self) -> Bool {
   claim result == (old @stage is :merged(_))
   claim identical(@plan, if old @stage is :merged(found) { found.plan } else { old @plan })
+  claim identical(@visited, if result { old @visited + [@plan] } else { old @visited })
 
   match @stage {
     :settled => if redraw.find(@plan, edit @rng) is some(found) { @stage = :merged(found) }
     :merged(found) => {
       (@plan, @stage) = (found.plan, :split(found.pair))
+      @visited = proof_only(@visited + [@plan])
       return true
     }
     :split(_) => @stage = :settled
