@@ -9,6 +9,7 @@ pub fn show(tally: Tally, current_seats: Size) {
   maps = tally.map_count()
   ui.label("Districts won by Amber", style: palette.bold_ink(palette.text))
   ui.label("in a sample of {maps.with_commas()} {if maps == 1 { "map" } else { "maps" }}")
+  ui.label(tally.requirements.title(), style: palette.ink(palette.requirement))
   ui.canvas((edit frame) => draw_bars(edit frame, tally, current_seats))
   ui.text(
     "Only a sample, so not the odds over all possible maps.",

@@ -1,5 +1,7 @@
+import ./requirements { Requirements }
+
 test "bars are in proportion to their counts, and the start is marked" {
-  var tally = Tally.new(3, start_seats: 1), frame = Frame.new((22, 4))
+  var tally = Tally.new(Requirements {}, 3, start_seats: 1), frame = Frame.new((22, 4))
   for _ in 0..10 { tally.add(2) }
   for _ in 0..3 { tally.add(3) }
   draw_bars(edit frame, tally, current_seats: 2)

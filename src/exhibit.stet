@@ -1,6 +1,7 @@
 // The state of the exhibit, and what a visitor can do to it. It knows nothing about the screen.
 import ./election { Election }
-import ./plan { Plan, StartingMap }
+import ./plan { StartingMap }
+import ./requirements { Requirements }
 import ./tally { Tally }
 import ./walk { Stage, Walk }
 
@@ -12,7 +13,7 @@ pub table Pace | beat: Duration | stages_per_beat: Size {
 }
 
 // A beat is the passing of time. A visitor does the rest.
-pub type Event = beat | toggle_pause | faster | slower | next_start
+pub type Event = beat | toggle_pause | faster | slower | next_start | toggle_compact
 
 pub type Exhibit {
   starts: List<StartingMap>,
@@ -30,16 +31,19 @@ pub type Exhibit {
     )
   }
 
+  // The chart names the requirements that its maps were drawn under.
+  claim @tally.requirements == @walk.requirements
+
 pub fn Exhibit.new(take starts: List<StartingMap>, take election: Election, seed: Int) -> Exhibit {
   require not starts.is_empty()
 
-  walk = Walk.new(starts[0].plan, seed)
-  tally = first_tally(walk.plan, election)
+  walk = Walk.new(starts[0].plan, Requirements {}, seed)
+  tally = first_tally(walk, election)
   Exhibit { starts, election, walk, tally }
 }
 
-fn first_tally(start: Plan, election: Election) -> Tally {
-  Tally.new(start.town.district_count, election.amber_seats(start))
+fn first_tally(walk: Walk, election: Election) -> Tally {
+  Tally.new(walk.requirements, walk.plan.town.district_count, election.amber_seats(walk.plan))
 }
 
 pub fn Exhibit.start(self) -> read StartingMap { @starts[@chosen] }
@@ -50,6 +54,11 @@ pub fn Exhibit.visible_stage(self) -> Stage {
 }
 
 pub fn Exhibit.apply(edit self, event: Event) {
+  // Maps that were drawn under other requirements are never carried over.
+  claim if @walk.requirements != old @walk.requirements {
+    identical(@walk.visited, [@start().plan])
+  }
+
   match event {
     :beat => if not @is_paused {
       for _ in 0..@pace.stages_per_beat { @advance() }
@@ -59,8 +68,12 @@ pub fn Exhibit.apply(edit self, event: Event) {
     :slower => @pace = Pace.all.get(Int(@pace) - 1) else @pace
     :next_start => {
       @chosen = (@chosen + 1) % @starts.size
-      @begin_again()
+      @begin_again(@walk.requirements)
     }
+    :toggle_compact => @begin_again(Requirements {
+      ..@walk.requirements,
+      favors_compact: not @walk.requirements.favors_compact,
+    })
   }
 }
 
@@ -68,7 +81,7 @@ fn Exhibit.advance(edit self) {
   if @walk.advance() { @tally.add(@election.amber_seats(@walk.plan)) }
 }
 
-fn Exhibit.begin_again(edit self) {
-  @walk.restart(@start().plan)
-  @tally = first_tally(@walk.plan, @election)
+fn Exhibit.begin_again(edit self, requirements: Requirements) {
+  @walk.restart(@start().plan, requirements)
+  @tally = first_tally(@walk, @election)
 }

@@ -47,3 +47,10 @@ test "a pause keeps the chart, and another starting map begins it again" {
   tally = after([:beat, :beat, :next_start]).tally
   expect tally.counts == [0, 0, 0, 0, 1, 0, 0, 0] and tally.start_seats == 4
 }
+
+test "favoring compact shapes begins the chart again from the starting map" {
+  state = after([:beat, :beat, :beat, :beat, :toggle_compact])
+  expect state.is_at_start() and state.visible_stage() is :settled
+  expect state.tally.map_count() == 1 and state.tally.requirements.favors_compact
+  expect after([:toggle_compact, :next_start]).tally.requirements.favors_compact
+}

@@ -10,6 +10,7 @@ pub const border: Color = :numbered(250)
 pub const merged: Color = :numbered(241)
 pub const bar: Color = :numbered(137)
 pub const start: Color = :numbered(213)
+pub const requirement: Color = :numbered(156)
 pub const water: Color = :numbered(24)
 
 pub const fresh_border = Style { color: paper, background: :numbered(230), bold: true }

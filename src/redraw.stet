@@ -4,11 +4,15 @@
 // branch whose removal leaves two fair-sized parts. Both parts of a tree are in one piece.
 import random { Rng }
 import ./plan { District, Plan, is_fair_size }
+import ./requirements { Requirements }
 import ./town { BlockId, Town }
 
 // Some pairs have no other fair border, so the search has to give up on a pair, and on a plan.
-const trees_per_pair = 24
+const trees_per_pair = 64
 const pairs_per_redraw = 40
+
+// To favor compact shapes, it finds up to this many splits and takes the shortest border.
+const splits_compared_for_compactness = 32
 
 pub data Pair { first: District, second: District }
 
@@ -18,7 +22,7 @@ pub fn Pair.has(self, district: District) -> Bool { district == @first or distri
 pub data Redraw { pair: Pair, plan: Plan }
 
 // Returns none if it found no new border this time.
-pub fn find(plan: Plan, edit rng: Rng) -> Redraw? {
+pub fn find(plan: Plan, requirements: Requirements, edit rng: Rng) -> Redraw? {
   // Blocks only move between the two districts that merged.
   claim if result is some(found) {
     moves_only_within(found.pair, plan.districts, found.plan.districts)
@@ -29,7 +33,7 @@ pub fn find(plan: Plan, edit rng: Rng) -> Redraw? {
   pairs = neighboring_pairs(plan)
   for _ in 0..pairs_per_redraw {
     pair = try rng.choice(pairs)
-    is_in_first = find_split(plan, pair, edit rng) else continue
+    is_in_first = find_split(plan, pair, requirements, edit rng) else continue
     return Redraw { pair, plan: divided(plan, pair, is_in_first) }
   }
 
@@ -73,15 +77,29 @@ fn divided(plan: Plan, pair: Pair, is_in_first: [Bool]) -> Plan {
 }
 
 // Returns, for each block in town, whether it's in the first part of a new split of the pair.
-fn find_split(plan: Plan, pair: Pair, edit rng: Rng) -> List<Bool>? {
+fn find_split(plan: Plan, pair: Pair, requirements: Requirements, edit rng: Rng) -> List<Bool>? {
+  wanted = if requirements.favors_compact { splits_compared_for_compactness } else { 1 }
+  var splits = List<List<Bool>>()
   for _ in 0..trees_per_pair {
     tree = random_tree(plan, pair, edit rng)
     cut = rng.choice(fair_cuts(plan.town, tree)) else continue
     is_in_first = part_below(plan.town, tree, cut)
-    if is_new_border(plan, tree, is_in_first) { return is_in_first }
+    if is_new_border(plan, tree, is_in_first) { splits.push(is_in_first) }
+    if splits.size == wanted { break }
   }
 
-  none
+  splits.min_by(is_in_first => border_length(plan, pair, is_in_first))
+}
+
+// How many sides of blocks the border between the two parts runs along.
+fn border_length(plan: Plan, pair: Pair, is_in_first: [Bool]) -> Int {
+  var length = 0
+  for block, neighbors in plan.town.neighbors {
+    if not is_in_first[block] { continue }
+    length += neighbors.count(other => pair.has(plan.districts[other]) and not is_in_first[other])
+  }
+
+  length
 }
 
 // A tree is a list of branches, in which a block is reached before any branch leaves from it.

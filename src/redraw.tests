@@ -3,10 +3,15 @@ import ./larkhaven
 import ./small_towns { every_plan, renumbered, square }
 
 // Returns the plans that follow `start`, one after another.
-fn plans_after(start: Plan, count: Size, seed: Int) -> List<Plan> {
+fn plans_after(
+  start: Plan,
+  count: Size,
+  seed: Int,
+  requirements: Requirements = Requirements {},
+) -> List<Plan> {
   var rng = random.new(seed), current = start, plans = List<Plan>()
   for _ in 0..count {
-    current = (find(current, edit rng) else panic("it found no new border")).plan
+    current = (find(current, requirements, edit rng) else panic("it found no new border")).plan
     plans.push(current)
   }
 
@@ -17,10 +22,10 @@ fn different_maps(plans: [Plan]) -> Set<List<District>> {
   Set.of(plans.map(each_plan => renumbered(each_plan.districts)))
 }
 
-test "each redraw in Larkhaven finds a new border" (seed: u32) {
+test "each redraw in Larkhaven finds a new border" (seed: u32, favors_compact: Bool) {
   start = larkhaven.starting_maps()[seed % 3].plan
   var before = start
-  for after in plans_after(start, 10, seed) {
+  for after in plans_after(start, 10, seed, Requirements { favors_compact }) {
     expect renumbered(after.districts) != renumbered(before.districts)
     before = after
   }
@@ -41,6 +46,24 @@ test "redrawing reaches all 117 ways to divide a square of 16 blocks into 4" {
 test "it gives up on a town that has only one plan" {
   var rng = random.new(1)
   street = Frozen.of(Town.from_drawing("5 5 5 5", 2))
-  expect find(Plan.from_drawing(street, "1 1 2 2"), edit rng) is none
-  expect find(Plan.from_drawing(square(2, districts: 1), "1 1\n1 1"), edit rng) is none
+  expect find(Plan.from_drawing(street, "1 1 2 2"), Requirements {}, edit rng) is none
+  expect find(Plan.from_drawing(square(2, districts: 1), "1 1\n1 1"), Requirements {}, edit rng)
+    is none
+}
+
+fn total_border(plan: Plan) -> Int {
+  var sides = 0
+  for block, neighbors in plan.town.neighbors {
+    sides += neighbors.count(other => plan.districts[other] != plan.districts[block])
+  }
+
+  sides / 2
+}
+
+test "favoring compact shapes shortens the borders, and the maps keep changing" {
+  start = larkhaven.starting_maps()[0].plan
+  usual = plans_after(start, 300, 1)
+  compact = plans_after(start, 300, 1, Requirements { favors_compact: true })
+  expect compact.sum(total_border) * 100 < usual.sum(total_border) * 85
+  expect different_maps(compact).size > 250
 }

@@ -18,6 +18,7 @@ const keys: List<(Char, Event)> = [
   ('+', :faster),
   ('=', :faster),
   ('-', :slower),
+  ('c', :toggle_compact),
   ('s', :next_start),
 ]
 
@@ -92,7 +93,12 @@ fn footer(state: Exhibit) {
     "Lines ignore votes. Districts stay connected and within {tolerance_percent}% of equal population.",
     style: muted,
   )
-  key_hints([("s", "start: {state.start().name}")])
+  requirements = state.walk.requirements
+  key_hints([
+    ("c", "favor compact: {if requirements.favors_compact { "on" } else { "off" }}"),
+    ("s", "start: {state.start().name}"),
+  ])
+
   key_hints([
     ("space", if state.is_paused { "resume" } else { "pause" }),
     ("+ -", "pace: {state.pace.name}"),

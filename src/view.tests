@@ -83,3 +83,12 @@ test "the chart grows as maps are visited, and calls them a sample" {
   expect kiosk.screen().contains("in a sample of 1 map\n") and kiosk.screen().contains("start ▶3│")
   expect kiosk.wait(9).contains("in a sample of 4 maps") and kiosk.screen().contains("start ▶3│")
 }
+
+test "c begins a chart that's labeled as compact" {
+  var kiosk = Kiosk()
+  expect kiosk.wait(9).contains("Any shape")
+  screen = kiosk.press("c")
+  expect screen.contains("Compact")
+    and screen.contains("compact: on")
+    and screen.contains("of 1 map\n")
+}

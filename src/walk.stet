@@ -3,11 +3,13 @@
 import random { Rng }
 import ./plan { Plan }
 import ./redraw { Pair, Redraw }
+import ./requirements { Requirements }
 
 // While two districts are shown merged, the walk is still at the plan from before they merged.
 pub type Stage = settled | merged(Redraw) | split(Pair)
 
 pub type Walk {
+  pub readonly requirements: Requirements,
   pub readonly plan: Plan,
   pub readonly stage: Stage = :settled,
   // Every plan that this walk has been at, in order.
@@ -15,12 +17,14 @@ pub type Walk {
   rng: Rng,
 }
 
-pub fn Walk.new(take start: Plan, seed: i128) -> Walk {
-  Walk { plan: start, visited: proof_only([start]), rng: random.new(seed) }
+pub fn Walk.new(take start: Plan, requirements: Requirements, seed: i128) -> Walk {
+  Walk { requirements, plan: start, visited: proof_only([start]), rng: random.new(seed) }
 }
 
 // Begins another walk, which makes its own random choices.
-pub fn Walk.restart(edit self, take start: Plan) { self = Walk.new(start, @rng.next()) }
+pub fn Walk.restart(edit self, take start: Plan, requirements: Requirements) {
+  self = Walk.new(start, requirements, @rng.next())
+}
 
 // Moves on by one stage, and returns whether that arrived at the next plan.
 pub fn Walk.advance(edit self) -> Bool {
@@ -29,7 +33,9 @@ pub fn Walk.advance(edit self) -> Bool {
   claim identical(@visited, if result { old @visited + [@plan] } else { old @visited })
 
   match @stage {
-    :settled => if redraw.find(@plan, edit @rng) is some(found) { @stage = :merged(found) }
+    :settled => if redraw.find(@plan, @requirements, edit @rng) is some(found) {
+      @stage = :merged(found)
+    }
     :merged(found) => {
       (@plan, @stage) = (found.plan, :split(found.pair))
       @visited = proof_only(@visited + [@plan])
