@@ -1,7 +1,7 @@
 // The state of the exhibit, and what a visitor can do to it. It knows nothing about the screen.
 import ./election { Election }
 import ./plan { StartingMap }
-import ./requirements { Requirements }
+import ./requirements { Neighborhood, Requirements }
 import ./tally { Tally }
 import ./walk { Stage, Walk }
 
@@ -13,11 +13,19 @@ pub table Pace | beat: Duration | stages_per_beat: Size {
 }
 
 // A beat is the passing of time. A visitor does the rest.
-pub type Event = beat | toggle_pause | faster | slower | next_start | toggle_compact
+pub type Event =
+  | beat
+  | toggle_pause
+  | faster
+  | slower
+  | next_start
+  | toggle_compact
+  | next_neighborhood
 
 pub type Exhibit {
   starts: List<StartingMap>,
   chosen: Size = 0,
+  neighborhoods: List<Neighborhood>,
   pub readonly election: Election,
   pub readonly walk: Walk,
   pub readonly tally: Tally,
@@ -34,12 +42,17 @@ pub type Exhibit {
   // The chart names the requirements that its maps were drawn under.
   claim @tally.requirements == @walk.requirements
 
-pub fn Exhibit.new(take starts: List<StartingMap>, take election: Election, seed: Int) -> Exhibit {
+pub fn Exhibit.new(
+  take starts: List<StartingMap>,
+  take neighborhoods: List<Neighborhood>,
+  take election: Election,
+  seed: Int,
+) -> Exhibit {
   require not starts.is_empty()
 
   walk = Walk.new(starts[0].plan, Requirements {}, seed)
   tally = first_tally(walk, election)
-  Exhibit { starts, election, walk, tally }
+  Exhibit { starts, neighborhoods, election, walk, tally }
 }
 
 fn first_tally(walk: Walk, election: Election) -> Tally {
@@ -70,11 +83,20 @@ pub fn Exhibit.apply(edit self, event: Event) {
       @chosen = (@chosen + 1) % @starts.size
       @begin_again(@walk.requirements)
     }
+    :next_neighborhood =>
+      @begin_again(Requirements { ..@walk.requirements, kept_whole: @next_neighborhood() })
     :toggle_compact => @begin_again(Requirements {
       ..@walk.requirements,
       favors_compact: not @walk.requirements.favors_compact,
     })
   }
+}
+
+// Goes through the neighborhoods in order, and then to none.
+fn Exhibit.next_neighborhood(self) -> Neighborhood? {
+  current = @walk.requirements.kept_whole else return @neighborhoods.first()
+  position = @neighborhoods.find(current) else panic("the required neighborhood isn't listed")
+  @neighborhoods.get(position + 1)
 }
 
 fn Exhibit.advance(edit self) {

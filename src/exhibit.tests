@@ -2,7 +2,12 @@ import ./larkhaven
 import ./larkhaven_votes
 
 fn after(events: [Event]) -> Exhibit {
-  var state = Exhibit.new(larkhaven.starting_maps(), larkhaven_votes.votes(), seed: 1)
+  var state = Exhibit.new(
+    larkhaven.starting_maps(),
+    larkhaven.neighborhoods(),
+    larkhaven_votes.votes(),
+    seed: 1,
+  )
   for event in events { state.apply(event) }
   state
 }
@@ -53,4 +58,24 @@ test "favoring compact shapes begins the chart again from the starting map" {
   expect state.is_at_start() and state.visible_stage() is :settled
   expect state.tally.map_count() == 1 and state.tally.requirements.favors_compact
   expect after([:toggle_compact, :next_start]).tally.requirements.favors_compact
+}
+
+test "requiring each neighborhood in turn, and then none, begins the chart again" {
+  var state = after([]), titles = List<Text>()
+  for _ in 0..5 {
+    // This stops in the middle of a merge, whose split was found under the old requirements.
+    for _ in 0..10 { state.apply(:beat) }
+    state.apply(:next_neighborhood)
+    state.apply(:beat)
+    expect state.is_at_start() and state.tally.map_count() == 1
+    titles.push(state.tally.requirements.title())
+  }
+
+  expect titles == [
+    "Any shape, Old Town whole",
+    "Any shape, The Docks whole",
+    "Any shape, Cider Lane whole",
+    "Any shape, Heron Hill whole",
+    "Any shape",
+  ]
 }

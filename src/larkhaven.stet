@@ -1,6 +1,7 @@
 // Larkhaven, the invented town that the exhibit shows.
 import ./plan { Plan, StartingMap }
-import ./town { Town }
+import ./requirements { Neighborhood }
+import ./town { BlockId, Town }
 
 const district_count = 7
 
@@ -16,6 +17,26 @@ const residents = """
     ~   ~   ~   ~   ~ 131 176 126 155 181 175 237   ~   ~   ~   ~
   """
 
+const neighborhood_names = [
+  ("O", "Old Town"),
+  ("D", "The Docks"),
+  ("C", "Cider Lane"),
+  ("H", "Heron Hill"),
+]
+
+const neighborhood_letters = """
+  ~ ~ ~ . . . . . . . ~ ~ . . . .
+  ~ . . . . . . . . . . . . . . .
+  . . C C C . . . . . . . . . . .
+  . C C C C . . . . . ~ ~ . H H .
+  . . C C . . O O O . ~ ~ . H H H
+  . . . . . . O O O . . . . . H .
+  ~ . . . . . . . . . . D . . . .
+  ~ ~ ~ . . . . . . . D D D D ~ ~
+  ~ ~ ~ ~ ~ . . . . . D D ~ ~ ~ ~
+  """
+
+// Each starting map keeps every neighborhood whole, so any walk can begin from any of them.
 const wards = """
   ~ ~ ~ 1 1 1 1 1 1 2 ~ ~ 2 2 2 2
   ~ 3 3 1 1 1 1 1 1 2 2 2 2 2 2 2
@@ -54,6 +75,18 @@ const bands = """
 
 pub fn geography() -> Town { Town.from_drawing(residents, district_count) }
 
+pub fn neighborhoods() -> List<Neighborhood> {
+  letters = geography().words_in(neighborhood_letters)
+  neighborhood_names.map(((letter, name)) => {
+    var blocks = List<BlockId>()
+    for block, found in letters {
+      if found == letter { blocks.push(block) }
+    }
+
+    Neighborhood { name, blocks }
+  })
+}
+
 pub fn starting_maps() -> List<StartingMap> {
   town = Frozen.of(geography())
   [("Wards", wards), ("Strips", strips), ("Bands", bands)].map(((name, drawing)) => {
@@ -67,3 +100,4 @@ fn starting_plan(town: Frozen<Town>, drawing: Str) -> Plan {
 
 expect geography().population == 21_000
 expect starting_maps().map(start => start.name) == ["Wards", "Strips", "Bands"]
+expect neighborhoods().map(neighborhood => neighborhood.blocks.size) == [6, 7, 9, 6]

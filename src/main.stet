@@ -39,7 +39,8 @@ fn run_on_screen(edit state: Exhibit) -> ui.Ending {
 fn main() -> u8 {
   options = cli.read<Options>("districts") catch e { return cli.report(e) }
   seed = options.seed else Random.below(Int.max_value())
-  var state = Exhibit.new(larkhaven.starting_maps(), larkhaven_votes.votes(), seed)
+  var state =
+    Exhibit.new(larkhaven.starting_maps(), larkhaven.neighborhoods(), larkhaven_votes.votes(), seed)
   ending = run_on_screen(edit state) catch e {
     return io.report(1, "districts: can't use the terminal: {e}")
   }

@@ -4,6 +4,7 @@ import extra/tui { Color, Frame, Style }
 import ./election { Election, Party, Votes }
 import ./palette
 import ./plan { District, Plan }
+import ./requirements { Requirements }
 import ./town { BlockId, Town }
 import ./walk { Stage }
 
@@ -80,7 +81,12 @@ table line_glyph(up: Bool, down: Bool, left: Bool, right: Bool) -> Str? {
   true  | true  | true  | true  => "┼"
 }
 
-pub data Scene { plan: read Plan, stage: Stage, election: read Election }
+pub data Scene {
+  plan: read Plan,
+  stage: Stage,
+  election: read Election,
+  requirements: read Requirements,
+}
 
 // Returns none for water. Two districts that have merged count as the first of them.
 fn Scene.region_of(self, block: BlockId?) -> District? {
@@ -111,9 +117,13 @@ pub fn draw(edit frame: Frame, scene: Scene, scale: Scale) {
       if border_at(scene, quarters) is some((line, style)) {
         frame.put(column, row, line, style)
       } else if quarters.top_left is some(block) and scene.region_of(block) is some(region) {
-        votes = scene.election.in_block(block)
-        style = Style { color: palette.bright(votes.leader()), background: fills[region] }
-        frame.put(column, row, if scale.is_center(column, row) { mark(votes) } else { " " }, style)
+        (glyph, color) = if scale.is_center(column, row) {
+          mark(scene.election.in_block(block))
+        } else {
+          ground(scene, quarters)
+        }
+
+        frame.put(column, row, glyph, Style { color, background: fills[region] })
       } else {
         frame.put(column, row, ripple(column, row), palette.ink(palette.water))
       }
@@ -127,11 +137,23 @@ fn border_at(scene: Scene, quarters: Quarters) -> (Str, Style)? {
   (line, if is_fresh { palette.fresh_border } else { palette.ink(palette.border) })
 }
 
+// The neighborhood that has to stay whole is shaded.
+fn ground(scene: Scene, quarters: Quarters) -> (Str, Color) {
+  is_shaded = [
+    quarters.top_left,
+    quarters.top_right,
+    quarters.bottom_left,
+    quarters.bottom_right,
+  ].all(quarter => quarter is some(block) and scene.requirements.protects(block))
+  (if is_shaded { "░" } else { " " }, palette.requirement)
+}
+
 // A party that leads a block by this many votes gets a large mark there.
 const large_lead = 20
 
-fn mark(votes: Votes) -> Str {
-  mark_glyph(votes.leader(), is_large: (votes.amber - votes.teal).abs() >= large_lead)
+fn mark(votes: Votes) -> (Str, Color) {
+  is_large = (votes.amber - votes.teal).abs() >= large_lead
+  (mark_glyph(votes.leader(), is_large), palette.bright(votes.leader()))
 }
 
 // The parties differ in shape, for visitors who can't tell their colors apart.

@@ -1,16 +1,17 @@
 import ./redraw { Pair, Redraw }
+import ./requirements { Neighborhood }
 import ./small_towns { square }
 
 fn stairs() -> Plan {
   Plan.from_drawing(square(3, districts: 3), "1 1 2\n1 2 2\n3 3 3")
 }
 
-fn drawn(stage: Stage) -> Frame {
+fn drawn(stage: Stage, requirements: Requirements = Requirements {}) -> Frame {
   var frame = Frame.new((10, 7))
   plan = stairs()
   amber_votes = [90, 90, 10, 55, 10, 45, 50, 50, 50]
   election = Election.new(amber_votes.map(amber => Votes { amber, teal: 100 - amber }))
-  draw(edit frame, Scene { plan, stage, election }, Scale { across: 3, down: 2 })
+  draw(edit frame, Scene { plan, stage, election, requirements }, Scale { across: 3, down: 2 })
   frame
 }
 
@@ -46,7 +47,14 @@ test "only the border that was just drawn stands out" {
 }
 
 test "a district takes the color of its winner" {
-  rows = drawn(:settled).runs()
-  backgrounds = [rows[1][1], rows[3][3], rows[5][1]].map(run => run.style.background)
+  runs = drawn(:settled).runs().flat_map(row => row)
+  backgrounds =
+    ["•", "▴", "="].map(glyph => runs.first_where(run => run.text == glyph)?.style.background)
   expect backgrounds == [palette.deep(:amber), palette.deep(:teal), palette.deep(none)]
+}
+
+test "the neighborhood that has to stay whole is shaded" {
+  required = Requirements { kept_whole: Neighborhood { name: "Quay", blocks: [6, 7] } }
+  text = drawn(:settled, required).text()
+  expect text.lines()[5] == "│=░░=░ = │" and text.count("░") == 3
 }

@@ -4,7 +4,7 @@
 // branch whose removal leaves two fair-sized parts. Both parts of a tree are in one piece.
 import random { Rng }
 import ./plan { District, Plan, is_fair_size }
-import ./requirements { Requirements }
+import ./requirements { Requirements, keeps_whole }
 import ./town { BlockId, Town }
 
 // Some pairs have no other fair border, so the search has to give up on a pair, and on a plan.
@@ -21,7 +21,7 @@ pub fn Pair.has(self, district: District) -> Bool { district == @first or distri
 // The pair that merged, and the plan after it split again.
 pub data Redraw { pair: Pair, plan: Plan }
 
-// Returns none if it found no new border this time.
+// Returns none if it found no new border this time. `plan` has to meet the requirements already.
 pub fn find(plan: Plan, requirements: Requirements, edit rng: Rng) -> Redraw? {
   // Blocks only move between the two districts that merged.
   claim if result is some(found) {
@@ -29,12 +29,15 @@ pub fn find(plan: Plan, requirements: Requirements, edit rng: Rng) -> Redraw? {
   }
 
   claim if result is some(found) { identical(found.plan.town, plan.town) }
+  claim if result is some(found) { keeps_whole(found.plan, requirements.kept_whole) }
 
   pairs = neighboring_pairs(plan)
   for _ in 0..pairs_per_redraw {
     pair = try rng.choice(pairs)
     is_in_first = find_split(plan, pair, requirements, edit rng) else continue
-    return Redraw { pair, plan: divided(plan, pair, is_in_first) }
+    next = divided(plan, pair, is_in_first)
+    if not requirements.allow(next) { panic("a cut split the neighborhood that has to stay whole") }
+    return Redraw { pair, plan: next }
   }
 
   none
@@ -81,8 +84,8 @@ fn find_split(plan: Plan, pair: Pair, requirements: Requirements, edit rng: Rng)
   wanted = if requirements.favors_compact { splits_compared_for_compactness } else { 1 }
   var splits = List<List<Bool>>()
   for _ in 0..trees_per_pair {
-    tree = random_tree(plan, pair, edit rng)
-    cut = rng.choice(fair_cuts(plan.town, tree)) else continue
+    tree = random_tree(plan, pair, requirements, edit rng)
+    cut = rng.choice(fair_cuts(plan.town, tree, requirements)) else continue
     is_in_first = part_below(plan.town, tree, cut)
     if is_new_border(plan, tree, is_in_first) { splits.push(is_in_first) }
     if splits.size == wanted { break }
@@ -105,8 +108,13 @@ fn border_length(plan: Plan, pair: Pair, is_in_first: [Bool]) -> Int {
 // A tree is a list of branches, in which a block is reached before any branch leaves from it.
 data Branch { from: BlockId, to: BlockId }
 
+fn Branch.is_protected(self, requirements: Requirements) -> Bool {
+  requirements.protects(@from) and requirements.protects(@to)
+}
+
 // Gives each possible branch a random rank, and grows the minimum spanning tree by Prim's method.
-fn random_tree(plan: Plan, pair: Pair, edit rng: Rng) -> List<Branch> {
+// Branches inside the required neighborhood rank first, so that cutting any other leaves it whole.
+fn random_tree(plan: Plan, pair: Pair, requirements: Requirements, edit rng: Rng) -> List<Branch> {
   var newest = plan.districts.find(pair.first) else panic("a neighboring district has no blocks")
   var is_reached = List.filled(plan.districts.size, false)
   var tree = List<Branch>(), offers = Heap<Offer>()
@@ -114,7 +122,9 @@ fn random_tree(plan: Plan, pair: Pair, edit rng: Rng) -> List<Branch> {
     is_reached[newest] = true
     for to in plan.town.neighbors[newest] {
       if is_reached[to] or not pair.has(plan.districts[to]) { continue }
-      offers.push(Offer { branch: Branch { from: newest, to }, rank: rng.float() }, ranks_before)
+      offered = Branch { from: newest, to }
+      rank = rng.float() + if offered.is_protected(requirements) { 0.0 } else { 1.0 }
+      offers.push(Offer { branch: offered, rank }, ranks_before)
     }
 
     branch = best_offer(edit offers, is_reached) else return tree
@@ -134,15 +144,17 @@ fn best_offer(edit offers: Heap<Offer>, is_reached: [Bool]) -> Branch? {
   }
 }
 
-// Returns the branches that have a fair-sized district on each side.
-fn fair_cuts(town: Town, tree: [Branch]) -> List<Branch> {
+// Returns the branches that may be cut, and that have a fair-sized district on each side.
+fn fair_cuts(town: Town, tree: [Branch], requirements: Requirements) -> List<Branch> {
   var residents_below = town.blocks.map(block => Int(block.residents))
   for branch in reverse tree { residents_below[branch.from] += residents_below[branch.to] }
 
   total = residents_below[tree[0].from]
   tree.filter(branch => {
     below = residents_below[branch.to]
-    is_fair_size(town, below) and is_fair_size(town, total - below)
+    is_fair_size(town, below)
+      and is_fair_size(town, total - below)
+      and not branch.is_protected(requirements)
   })
 }
 

@@ -1,5 +1,6 @@
 import random
 import ./larkhaven
+import ./requirements { Neighborhood }
 import ./small_towns { every_plan, renumbered, square }
 
 // Returns the plans that follow `start`, one after another.
@@ -66,4 +67,28 @@ test "favoring compact shapes shortens the borders, and the maps keep changing" 
   compact = plans_after(start, 300, 1, Requirements { favors_compact: true })
   expect compact.sum(total_border) * 100 < usual.sum(total_border) * 85
   expect different_maps(compact).size > 250
+}
+
+fn is_split(plan: Plan, neighborhood: Neighborhood) -> Bool {
+  Set.of(neighborhood.blocks.map(block => plan.districts[block])).size > 1
+}
+
+test "each neighborhood is split at times, unless it has to stay whole" {
+  start = larkhaven.starting_maps()[each(0..3)].plan
+  neighborhood = larkhaven.neighborhoods()[each(0..4)]
+  expect plans_after(start, 60, 1).any(visited => is_split(visited, neighborhood))
+
+  required = Requirements { favors_compact: each(false, true), kept_whole: neighborhood }
+  expect required.allow(start)
+  expect not plans_after(start, 60, 1, required).any(visited => is_split(visited, neighborhood))
+}
+
+test "keeping a neighborhood whole rules out no other plan of a small town" {
+  town = square(4, districts: 2)
+  start = Plan.from_drawing(town, "1 1 2 2\n".repeat(4))
+  corner = Neighborhood { name: "Corner", blocks: [0, 1, 5] }
+
+  // The most winding of these plans comes up about once in 3,000 redraws.
+  reached = different_maps(plans_after(start, 20_000, 1, Requirements { kept_whole: corner }))
+  expect reached == every_plan(town).filter(ids => ids[0] == ids[1] and ids[1] == ids[5])
 }

@@ -19,6 +19,7 @@ const keys: List<(Char, Event)> = [
   ('=', :faster),
   ('-', :slower),
   ('c', :toggle_compact),
+  ('n', :next_neighborhood),
   ('s', :next_start),
 ]
 
@@ -42,7 +43,13 @@ fn page(state: Exhibit, columns: Size, rows: Size) {
     else return ui.text("Please make the window at least 80 by 24, or press q to quit.")
 
   (width, height) = scale.map_size(plan.town)
-  scene = Scene { plan, stage: state.visible_stage(), election: state.election }
+  scene = Scene {
+    plan,
+    stage: state.visible_stage(),
+    election: state.election,
+    requirements: state.walk.requirements,
+  }
+
   ui.spacer()
   ui.row(() => {
     ui.spacer()
@@ -96,6 +103,7 @@ fn footer(state: Exhibit) {
   requirements = state.walk.requirements
   key_hints([
     ("c", "favor compact: {if requirements.favors_compact { "on" } else { "off" }}"),
+    ("n", "keep whole: {requirements.kept_whole?.name else "none"}"),
     ("s", "start: {state.start().name}"),
   ])
 

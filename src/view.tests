@@ -6,7 +6,12 @@ type Kiosk { state: Exhibit, session: ui.Session }
 
 fn Kiosk.new(columns: Int = 80, rows: Int = 24) -> Kiosk {
   Kiosk {
-    state: Exhibit.new(larkhaven.starting_maps(), larkhaven_votes.votes(), seed: 1),
+    state: Exhibit.new(
+      larkhaven.starting_maps(),
+      larkhaven.neighborhoods(),
+      larkhaven_votes.votes(),
+      seed: 1,
+    ),
     session: ui.Session.new((columns, rows)),
   }
 }
@@ -91,4 +96,12 @@ test "c begins a chart that's labeled as compact" {
   expect screen.contains("Compact")
     and screen.contains("compact: on")
     and screen.contains("of 1 map\n")
+}
+
+test "n shades a neighborhood, and begins a chart that names it" {
+  var kiosk = Kiosk()
+  expect not kiosk.wait(9).contains("░")
+  screen = kiosk.press("nnn")
+  expect screen.contains("░") and screen.contains("keep whole: Cider Lane")
+  expect screen.contains("Any shape, Cider Lane whole") and screen.contains("of 1 map\n")
 }

@@ -3,7 +3,7 @@
 import random { Rng }
 import ./plan { Plan }
 import ./redraw { Pair, Redraw }
-import ./requirements { Requirements }
+import ./requirements { Requirements, keeps_whole }
 
 // While two districts are shown merged, the walk is still at the plan from before they merged.
 pub type Stage = settled | merged(Redraw) | split(Pair)
@@ -16,8 +16,15 @@ pub type Walk {
   pub readonly visited: ProofOnly<List<Plan>>,
   rng: Rng,
 }
+  claim @visited.size > 0 and identical(@visited[@visited.size - 1], @plan)
+
+  // A required neighborhood is whole in every plan of the walk, and in the one that's coming.
+  claim every plan in @visited { keeps_whole(plan, @requirements.kept_whole) }
+  claim if @stage is :merged(found) { keeps_whole(found.plan, @requirements.kept_whole) }
 
 pub fn Walk.new(take start: Plan, requirements: Requirements, seed: i128) -> Walk {
+  require requirements.allow(start)
+
   Walk { requirements, plan: start, visited: proof_only([start]), rng: random.new(seed) }
 }
 
