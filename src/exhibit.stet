@@ -2,6 +2,7 @@
 import ./election { Election }
 import ./plan { StartingMap }
 import ./requirements { Neighborhood, Requirements }
+import ./shelf { Shelf }
 import ./tally { Tally }
 import ./walk { Stage, Walk }
 
@@ -12,6 +13,9 @@ pub table Pace | beat: Duration | stages_per_beat: Size {
   racing       | 150ms          | 60
 }
 
+// The walk goes on whichever page is shown.
+pub type Page = live_map | samples
+
 // A beat is the passing of time. A visitor does the rest.
 pub type Event =
   | beat
@@ -21,6 +25,7 @@ pub type Event =
   | next_start
   | toggle_compact
   | next_neighborhood
+  | toggle_page(Page)
 
 pub type Exhibit {
   starts: List<StartingMap>,
@@ -29,6 +34,8 @@ pub type Exhibit {
   pub readonly election: Election,
   pub readonly walk: Walk,
   pub readonly tally: Tally,
+  pub readonly shelf: Shelf = Shelf.new(),
+  pub readonly page: Page = :live_map,
   pub readonly pace: Pace = :steady,
   pub readonly is_paused: Bool = false,
 } where chosen < starts.size
@@ -77,6 +84,7 @@ pub fn Exhibit.apply(edit self, event: Event) {
       for _ in 0..@pace.stages_per_beat { @advance() }
     }
     :toggle_pause => @is_paused = not @is_paused
+    :toggle_page(page) => @page = if @page == page { :live_map } else { page }
     :faster => @pace = Pace.all.get(Int(@pace) + 1) else @pace
     :slower => @pace = Pace.all.get(Int(@pace) - 1) else @pace
     :next_start => {
@@ -104,6 +112,7 @@ fn Exhibit.advance(edit self) {
 }
 
 fn Exhibit.begin_again(edit self, requirements: Requirements) {
+  @shelf.keep(@tally)
   @walk.restart(@start().plan, requirements)
   @tally = first_tally(@walk, @election)
 }

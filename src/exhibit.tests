@@ -79,3 +79,9 @@ test "requiring each neighborhood in turn, and then none, begins the chart again
     "Any shape",
   ]
 }
+
+test "a finished tally goes on the shelf, and later maps aren't added to it" {
+  finished = after([:beat, :beat]).tally
+  state = after([:beat, :beat, :toggle_compact, :beat, :beat, :beat, :beat, :beat])
+  expect state.shelf.tallies == [finished] and state.tally.map_count() == 3
+}

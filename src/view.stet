@@ -2,10 +2,12 @@
 import extra/term_ui as ui
 import ./chart_view
 import ./exhibit { Event, Exhibit }
-import ./map_view { Scene }
+import ./map_view { Scale, Scene }
 import ./palette
-import ./plan { tolerance_percent }
+import ./plan { Plan, tolerance_percent }
 import ./result_view
+import ./shelf_view
+import ./walk { Stage }
 
 // The rows above and below the map, and the columns beside it.
 const other_rows = 5
@@ -21,12 +23,13 @@ const keys: List<(Char, Event)> = [
   ('c', :toggle_compact),
   ('n', :next_neighborhood),
   ('s', :next_start),
+  ('t', :toggle_page(:samples)),
 ]
 
 // This runs again after every key or timer, so it changes the state only inside a handler.
 pub fn show(edit state: Exhibit) {
   ui.column(height: :fill, style: palette.ink(palette.text), () => {
-    ui.with_size((columns, rows) => page(state, columns, rows))
+    ui.with_size((columns, rows) => layout(state, columns, rows))
   })
 
   if not state.is_paused and ui.every("beat", state.pace.beat) { state.apply(:beat) }
@@ -37,40 +40,45 @@ pub fn show(edit state: Exhibit) {
   if ui.is_pressed(:char('q')) { ui.quit() }
 }
 
-fn page(state: Exhibit, columns: Size, rows: Size) {
-  plan = state.walk.plan
-  scale = map_view.largest_scale(plan.town, columns - side_columns, rows - other_rows)
+fn layout(state: Exhibit, columns: Size, rows: Size) {
+  town = state.walk.plan.town
+  scale = map_view.largest_scale(town, columns - side_columns, rows - other_rows)
     else return ui.text("Please make the window at least 80 by 24, or press q to quit.")
 
-  (width, height) = scale.map_size(plan.town)
-  scene = Scene {
-    plan,
-    stage: state.visible_stage(),
-    election: state.election,
-    requirements: state.walk.requirements,
-  }
+  (map_columns, map_rows) = scale.map_size(town)
+  centered(min(columns, map_columns + max_side_columns), () => {
+    heading(state)
+    ui.column(height: :fixed(map_rows), () => match state.page {
+      :live_map => map_page(state, state.walk.plan, state.visible_stage(), scale)
+      :samples => shelf_view.show(state.tally, state.shelf)
+    })
 
+    footer(state)
+  })
+}
+
+fn centered(width: Size, children: fn()) {
   ui.spacer()
   ui.row(() => {
     ui.spacer()
-    ui.column(width: :fixed(min(columns, width + max_side_columns)), () => {
-      heading(state)
-      ui.row(height: :fixed(height), gap: 1, () => {
-        ui.canvas(width: :fixed(width), (edit frame) => map_view.draw(edit frame, scene, scale))
-        ui.column(width: :fill, () => {
-          result_view.show(state.election, plan)
-          ui.label("")
-          chart_view.show(state.tally, state.election.amber_seats(plan))
-        })
-      })
-
-      footer(state)
-    })
-
+    ui.column(width: :fixed(width), children)
     ui.spacer()
   })
 
   ui.spacer()
+}
+
+fn map_page(state: Exhibit, plan: Plan, stage: Stage, scale: Scale) {
+  scene = Scene { plan, stage, election: state.election, requirements: state.walk.requirements }
+  (width, _) = scale.map_size(plan.town)
+  ui.row(height: :fill, gap: 1, () => {
+    ui.canvas(width: :fixed(width), (edit frame) => map_view.draw(edit frame, scene, scale))
+    ui.column(width: :fill, () => {
+      result_view.show(state.election, plan)
+      ui.label("")
+      chart_view.show(state.tally, state.election.amber_seats(plan))
+    })
+  })
 }
 
 fn heading(state: Exhibit) {
@@ -81,6 +89,7 @@ fn heading(state: Exhibit) {
 }
 
 fn narration(state: Exhibit) -> Str {
+  if state.page is :samples { return "Samples side by side." }
   if state.is_paused { return "Paused." }
   if state.pace is :racing { return "Racing through the maps…" }
   match state.walk.stage {
@@ -92,10 +101,8 @@ fn narration(state: Exhibit) -> Str {
 
 fn footer(state: Exhibit) {
   muted = palette.ink(palette.muted)
-  ui.label(
-    "Marks show who leads in each block of Larkhaven: ● ▲ by a lot, • ▴ by a little.",
-    style: muted,
-  )
+  legend = "Marks show who leads in each block of Larkhaven: ● ▲ by a lot, • ▴ by a little."
+  ui.label(if state.page is :samples { "" } else { legend }, style: muted)
   ui.label(
     "Lines ignore votes. Districts stay connected and within {tolerance_percent}% of equal population.",
     style: muted,
@@ -110,6 +117,7 @@ fn footer(state: Exhibit) {
   key_hints([
     ("space", if state.is_paused { "resume" } else { "pause" }),
     ("+ -", "pace: {state.pace.name}"),
+    ("t", if state.page is :samples { "back" } else { "samples" }),
     ("q", "quit"),
   ])
 }

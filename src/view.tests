@@ -105,3 +105,17 @@ test "n shades a neighborhood, and begins a chart that names it" {
   expect screen.contains("░") and screen.contains("keep whole: Cider Lane")
   expect screen.contains("Any shape, Cider Lane whole") and screen.contains("of 1 map\n")
 }
+
+test "t shows a row for every sample, even on the smallest screen" {
+  var kiosk = Kiosk()
+  expect kiosk.press("t").contains("None yet")
+  for key in "nnnncnnnnn".chars {
+    kiosk.wait(2)
+    kiosk.press("{key}")
+  }
+
+  screen = kiosk.screen()
+  expect screen.count("Any shape") + screen.count("Compact") == 11 and not screen.contains("…")
+  expect screen.contains("only samples")
+  expect kiosk.press("t").contains("in a sample of 1 map\n")
+}
