@@ -14,7 +14,7 @@ pub table Pace | beat: Duration | stages_per_beat: Size {
 }
 
 // The walk goes on whichever page is shown.
-pub type Page = live_map | samples
+pub type Page = live_map | starting_map | samples
 
 // A beat is the passing of time. A visitor does the rest.
 pub type Event =

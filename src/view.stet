@@ -23,6 +23,7 @@ const keys: List<(Char, Event)> = [
   ('c', :toggle_compact),
   ('n', :next_neighborhood),
   ('s', :next_start),
+  ('v', :toggle_page(:starting_map)),
   ('t', :toggle_page(:samples)),
 ]
 
@@ -50,6 +51,7 @@ fn layout(state: Exhibit, columns: Size, rows: Size) {
     heading(state)
     ui.column(height: :fixed(map_rows), () => match state.page {
       :live_map => map_page(state, state.walk.plan, state.visible_stage(), scale)
+      :starting_map => map_page(state, state.start().plan, :settled, scale)
       :samples => shelf_view.show(state.tally, state.shelf)
     })
 
@@ -88,14 +90,17 @@ fn heading(state: Exhibit) {
   })
 }
 
-fn narration(state: Exhibit) -> Str {
-  if state.page is :samples { return "Samples side by side." }
-  if state.is_paused { return "Paused." }
-  if state.pace is :racing { return "Racing through the maps…" }
-  match state.walk.stage {
-    :merged(_) => "Two neighboring districts merge…"
-    :split(_) => "…and split again along a new border."
-    :settled => "No voter has moved or changed sides."
+fn narration(state: Exhibit) -> Text {
+  match state.page {
+    :starting_map => "This is the starting map, {state.start().name}."
+    :samples => "Samples side by side."
+    :live_map if state.is_paused => "Paused."
+    :live_map if state.pace is :racing => "Racing through the maps…"
+    :live_map => match state.walk.stage {
+      :merged(_) => "Two neighboring districts merge…"
+      :split(_) => "…and split again along a new border."
+      :settled => "No voter has moved or changed sides."
+    }
   }
 }
 
@@ -117,6 +122,7 @@ fn footer(state: Exhibit) {
   key_hints([
     ("space", if state.is_paused { "resume" } else { "pause" }),
     ("+ -", "pace: {state.pace.name}"),
+    ("v", if state.page is :starting_map { "back" } else { "view start" }),
     ("t", if state.page is :samples { "back" } else { "samples" }),
     ("q", "quit"),
   ])

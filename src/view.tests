@@ -119,3 +119,19 @@ test "t shows a row for every sample, even on the smallest screen" {
   expect screen.contains("only samples")
   expect kiosk.press("t").contains("in a sample of 1 map\n")
 }
+
+// Returns just the map, without the text around it.
+fn map_in(screen: Str) -> List<List<Char>> {
+  screen.lines()[1..20].map(line => copy line.pad_end(49).char_list()[..49])
+}
+
+test "v shows the starting map while the chart goes on growing" {
+  var kiosk = Kiosk()
+  start = map_in(kiosk.screen())
+  expect map_in(kiosk.wait(9)) != start
+  expect kiosk.press("v").contains("This is the starting map, Wards.")
+
+  screen = kiosk.wait(3)
+  expect map_in(screen) == start and screen.contains("in a sample of 5 maps")
+  expect map_in(kiosk.press("v")) != start
+}
