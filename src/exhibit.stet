@@ -74,15 +74,16 @@ pub fn Exhibit.visible_stage(self) -> Stage {
 }
 
 pub fn Exhibit.apply(edit self, event: Event) {
+  // No voter moves or changes sides.
+  claim identical(@election, old @election)
+
   // Maps that were drawn under other requirements are never carried over.
   claim if @walk.requirements != old @walk.requirements {
     identical(@walk.visited, [@start().plan])
   }
 
   match event {
-    :beat => if not @is_paused {
-      for _ in 0..@pace.stages_per_beat { @advance() }
-    }
+    :beat => if not @is_paused { @advance(@pace.stages_per_beat) }
     :toggle_pause => @is_paused = not @is_paused
     :toggle_page(page) => @page = if @page == page { :live_map } else { page }
     :faster => @pace = Pace.all.get(Int(@pace) + 1) else @pace
@@ -107,12 +108,39 @@ fn Exhibit.next_neighborhood(self) -> Neighborhood? {
   @neighborhoods.get(position + 1)
 }
 
-fn Exhibit.advance(edit self) {
-  if @walk.advance() { @tally.add(@election.amber_seats(@walk.plan)) }
+fn Exhibit.advance(edit self, stages: Size) {
+  claim identical(@walk, (old @walk).after(stages))
+
+  for done in 0..stages {
+    invariant identical(@walk, (old @walk).after(done))
+
+    if @walk.advance() { @tally.add(@election.amber_seats(@walk.plan)) }
+  }
 }
 
 fn Exhibit.begin_again(edit self, requirements: Requirements) {
   @shelf.keep(@tally)
   @walk.restart(@start().plan, requirements)
   @tally = first_tally(@walk, @election)
+}
+
+// Votes never influence where lines are drawn. Two exhibits that differ only in their votes, and in
+// the tallies of those votes, still differ only in that way after any event.
+pub fn votes_move_no_line(take one: Exhibit, take other: Exhibit, event: Event) -> ProofOnly<Bool> {
+  proved require agree_apart_from_votes(one, other)
+
+  claim result
+
+  one.apply(event)
+  other.apply(event)
+  proof_only(agree_apart_from_votes(one, other))
+}
+
+spec fn agree_apart_from_votes(one: Exhibit, other: Exhibit) -> Bool {
+  identical(one.walk, other.walk)
+    and identical(one.starts, other.starts)
+    and one.chosen == other.chosen
+    and one.neighborhoods == other.neighborhoods
+    and one.pace == other.pace
+    and one.is_paused == other.is_paused
 }

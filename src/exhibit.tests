@@ -1,13 +1,9 @@
+import ./election { Votes }
 import ./larkhaven
 import ./larkhaven_votes
 
-fn after(events: [Event]) -> Exhibit {
-  var state = Exhibit.new(
-    larkhaven.starting_maps(),
-    larkhaven.neighborhoods(),
-    larkhaven_votes.votes(),
-    seed: 1,
-  )
+fn after(events: [Event], election: Election = larkhaven_votes.votes()) -> Exhibit {
+  var state = Exhibit.new(larkhaven.starting_maps(), larkhaven.neighborhoods(), election, seed: 1)
   for event in events { state.apply(event) }
   state
 }
@@ -84,4 +80,12 @@ test "a finished tally goes on the shelf, and later maps aren't added to it" {
   finished = after([:beat, :beat]).tally
   state = after([:beat, :beat, :toggle_compact, :beat, :beat, :beat, :beat, :beat])
   expect state.shelf.tallies == [finished] and state.tally.map_count() == 3
+}
+
+test "a landslide gets the same lines as a close vote, and a different chart" {
+  landslide = Election.new(larkhaven.geography().blocks.map(_ => Votes { amber: 90, teal: 10 }))
+  events: List<Event> = [:faster, :faster, each(:beat, :toggle_compact, :next_neighborhood), :beat]
+  (close, lopsided) = (after(events), after(events, landslide))
+  expect close.walk.plan.districts == lopsided.walk.plan.districts and not close.is_at_start()
+  expect close.tally.counts[7] == 0 and lopsided.tally.counts[7] == lopsided.tally.map_count()
 }

@@ -53,3 +53,13 @@ pub fn Walk.advance(edit self) -> Bool {
 
   false
 }
+
+// Where the walk will be after some stages, which depends on nothing but the walk itself.
+pub spec fn Walk.after(self, stages: Int) -> Walk {
+  if stages <= 0 { self } else { advanced(@after(stages - 1)) }
+}
+
+fn advanced(take walk: Walk) -> Walk {
+  _ = walk.advance()
+  walk
+}
