@@ -26,6 +26,10 @@ fn draw_bars(edit frame: Frame, tally: Tally, current_seats: Size) {
   full_width = max(frame.columns - bar_column - 1 - full_count.with_commas().size, 0)
   pitch = max(frame.rows / tally.counts.size, 1)
   thickness = max(pitch - 1, 1)
+  for row in 0..pitch * tally.counts.size {
+    frame.put(seats_column + 1, row, "│", palette.ink(palette.muted))
+  }
+
   for seats, count in tally.counts {
     top = seats * pitch + pitch - thickness
     middle = top + (thickness - 1) / 2
@@ -35,7 +39,7 @@ fn draw_bars(edit frame: Frame, tally: Tally, current_seats: Size) {
     for row in top..top + thickness { frame.put(bar_column, row, bar, palette.ink(bar_color)) }
 
     label = if is_current { palette.bold_ink(palette.text) } else { palette.ink(palette.muted) }
-    frame.put(seats_column, middle, "{seats}│", label)
+    frame.put(seats_column, middle, "{seats}", label)
     if count > 0 {
       frame.put(bar_column + bar.char_count() + 1, middle, count.with_commas(), label)
     }

@@ -11,8 +11,8 @@ import ./walk { Stage }
 
 // The rows above and below the map, and the columns beside it.
 const other_rows = 5
-const side_columns = 31
-const max_side_columns = 52
+const min_side_columns = 31
+const max_side_columns = 64
 
 // = shares a key with +, and saves the visitor from holding Shift.
 const keys: List<(Char, Event)> = [
@@ -43,6 +43,7 @@ pub fn show(edit state: Exhibit) {
 
 fn layout(state: Exhibit, columns: Size, rows: Size) {
   town = state.walk.plan.town
+  side_columns = max(min_side_columns, columns / 3)
   scale = map_view.largest_scale(town, columns - side_columns, rows - other_rows)
     else return ui.text("Please make the window at least 80 by 24, or press q to quit.")
 

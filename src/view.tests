@@ -135,3 +135,7 @@ test "v shows the starting map while the chart goes on growing" {
   expect map_in(screen) == start and screen.contains("in a sample of 5 maps")
   expect map_in(kiosk.press("v")) != start
 }
+
+test "a wide screen leaves a third of its columns for the chart" {
+  expect screen_of_size(160, 45).contains("Only a sample, so not the odds over all possible maps.")
+}
