@@ -35,3 +35,17 @@ test "it says so if there's no terminal" {
   Terminal.attached = false
   expect main() == 1 and Log.lines.any(line => line.contains("can't use the terminal"))
 }
+
+fn output_with_seed(seed: Str) -> List<u8> {
+  Env.arguments = ["--seed", seed]
+  Stdout.out.clear()
+  Stdin.after(5s, "q")
+  expect main() == 0
+  Stdout.out
+}
+
+test "a seed repeats a series of maps" {
+  run_as_written()
+  expect output_with_seed("7") == output_with_seed("7")
+  expect output_with_seed("7") != output_with_seed("8")
+}

@@ -1,6 +1,4 @@
 // Types into the built program, PROGRAM, on a terminal of its own, and checks what it draws.
-//
-// Keep this to starting, a key or two and quitting. Test whole screens with a ui.Session.
 import exec
 import net
 import settings
@@ -9,7 +7,10 @@ import extra/tui
 
 // Plays the program's output on `screen`, which is a terminal emulator, until that shows `text`.
 fn wait_for(terminal: net.Conn, edit screen: tui.Pane, text: Str) {
+  // The exhibit never stops drawing, so a limit on each read wouldn't be enough.
+  deadline = Clock.monotonic() + 60s
   while not screen.frame(0).text().contains(text) {
+    if Clock.monotonic() > deadline { panic("it didn't show {text} in time") }
     output = tasks.limit_waits(10s, () => terminal.next()) catch _ { none }
     _ = screen.push(output else panic("it didn't show {text}, but {screen.frame(0).text()}"))
   }
@@ -29,6 +30,14 @@ fn main() {
   terminal = Exec.stream(child, :input) else panic("it has no terminal")
   var screen = tui.Pane.new(80, 24, 0)
   wait_for(terminal, edit screen, "The Restless District Map")
+  wait_for(terminal, edit screen, "split again along a new border")
+
+  // This is the most work that the exhibit can be asked for, at 20 maps a beat.
+  terminal.add("cn++".bytes)
+  wait_for(terminal, edit screen, "Compact, Old Town whole")
+  wait_for(terminal, edit screen, "in a sample of 1,")
+  terminal.add(" ".bytes)
+  wait_for(terminal, edit screen, "Paused")
   terminal.add("q".bytes)
 
   // Read to the end, since it can't end while the terminal's buffer is full.
