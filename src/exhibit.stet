@@ -46,6 +46,13 @@ pub type Exhibit {
     )
   }
 
+  claim @tally.counts.sum() == @walk.visited.size
+
+  // The marked result is that of the chosen starting map, which is where this walk began.
+  claim @walk.visited.size > 0 and identical(@walk.visited[0], @starts[@chosen].plan)
+  claim @tally.start_seats
+    == @election.amber_majorities(@walk.visited[0], @walk.visited[0].town.district_count)
+
   // The chart names the requirements that its maps were drawn under.
   claim @tally.requirements == @walk.requirements
 
@@ -88,13 +95,10 @@ pub fn Exhibit.apply(edit self, event: Event) {
     :toggle_page(page) => @page = if @page == page { :live_map } else { page }
     :faster => @pace = Pace.all.get(Int(@pace) + 1) else @pace
     :slower => @pace = Pace.all.get(Int(@pace) - 1) else @pace
-    :next_start => {
-      @chosen = (@chosen + 1) % @starts.size
-      @begin_again(@walk.requirements)
-    }
+    :next_start => @begin_again((@chosen + 1) % @starts.size, @walk.requirements)
     :next_neighborhood =>
-      @begin_again(Requirements { ..@walk.requirements, kept_whole: @next_neighborhood() })
-    :toggle_compact => @begin_again(Requirements {
+      @begin_again(@chosen, Requirements { ..@walk.requirements, kept_whole: @next_neighborhood() })
+    :toggle_compact => @begin_again(@chosen, Requirements {
       ..@walk.requirements,
       favors_compact: not @walk.requirements.favors_compact,
     })
@@ -118,9 +122,12 @@ fn Exhibit.advance(edit self, stages: Size) {
   }
 }
 
-fn Exhibit.begin_again(edit self, requirements: Requirements) {
+fn Exhibit.begin_again(edit self, start: Size, requirements: Requirements) {
+  require start < @starts.size
+
   @shelf.keep(@tally)
-  @walk.restart(@start().plan, requirements)
+  @chosen = start
+  @walk.restart(@starts[start].plan, requirements)
   @tally = first_tally(@walk, @election)
 }
 
