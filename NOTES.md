@@ -14,3 +14,13 @@
 5. A neighborhood that I've required to stay whole is whole in every map that I'm shown or that's counted.
 6. The chart counts each map visited once, under its true result, and never mixes maps drawn under different requirements.
 7. A tally is only ever described as a sample.
+
+## Other rules
+- The starting map counts as the first map of a sample. A map that's visited again is counted again, but a search that finds no new border counts nothing.
+- A map is counted when its new border appears. Two merged districts are a moment of the animation and not a map, so a pause shows the whole map from before they merged.
+- Favoring compact shapes is a preference: each split takes the shortest of several new borders. It rules out no map.
+- One neighborhood at a time can be required to stay whole. Every starting map keeps all four whole.
+- Of the earlier samples, the largest is kept for each set of requirements, whichever map it started from. One that never left its starting map isn't kept. Nothing is saved after quitting.
+- The walk goes on while the starting map or the table of samples is shown, and while the window is too small.
+- A block whose vote is tied is marked `=`, and so is a tied district's seat. A tied district is gray.
+- The chart's scale steps up whenever the longest bar would outgrow it. A result that has come up always has a visible bar.
