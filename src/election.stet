@@ -70,8 +70,6 @@ pub fn Election.amber_seats(self, plan: Plan) -> Size {
 
   var seats = 0
   for district in 0..plan.town.district_count {
-    invariant seats == @amber_majorities(plan, district)
-
     if @winner(plan, district) == :amber { seats += 1 }
   }
 

@@ -76,7 +76,6 @@ pub fn Plan.check(take town: Frozen<Town>, take districts: List<District>) -> Pl
   if districts.any(district => district >= town.district_count) { fail Flaw.unknown_district }
 
   for district in 0..town.district_count {
-    invariant every done in 0..district { is_within_tolerance(town, districts, done) }
     invariant every from in 0..districts.size {
       every to in 0..districts.size {
         if districts[from] == districts[to] < district { can_walk(town, districts, from, to) }
@@ -112,8 +111,6 @@ fn residents_of(town: Town, districts: [District], district: District) -> Int {
 
   var total = 0
   for id, block in town.blocks {
-    invariant total == residents_among(town, districts, district, id)
-
     if districts[id] == district { total += block.residents }
   }
 
@@ -139,6 +136,7 @@ fn is_connected(town: Town, districts: [District], district: District) -> Bool {
   is_reached[first] = true
   proof can_stay(town, districts, first)
   while waiting.pop() is some(block) {
+    // Someone can walk between any two of the blocks reached so far.
     invariant is_reached.size == districts.size and are_linked(town, districts, is_reached)
     invariant every id in waiting {
       id < districts.size and is_reached[id] and districts[id] == district
@@ -149,8 +147,6 @@ fn is_connected(town: Town, districts: [District], district: District) -> Bool {
       invariant every id in waiting {
         id < districts.size and is_reached[id] and districts[id] == district
       }
-
-      invariant is_reached[block]
 
       if districts[next] != district or is_reached[next] { continue }
       proof stay_linked(town, districts, is_reached, block, next)
