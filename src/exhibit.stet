@@ -64,6 +64,8 @@ pub fn Exhibit.new(
 ) -> Exhibit {
   require not starts.is_empty()
 
+  claim identical(result.election, election)
+
   walk = Walk.new(starts[0].plan, Requirements {}, seed)
   tally = first_tally(walk, election)
   Exhibit { starts, neighborhoods, election, walk, tally }
@@ -131,8 +133,32 @@ fn Exhibit.begin_again(edit self, start: Size, requirements: Requirements) {
   @tally = first_tally(@walk, @election)
 }
 
-// Votes never influence where lines are drawn. Two exhibits that differ only in their votes, and in
-// the tallies of those votes, still differ only in that way after any event.
+// Votes never influence where lines are drawn. Two exhibits that are set up alike, apart from their
+// votes, have visited the same maps after any series of events.
+pub fn votes_change_no_run(
+  starts: List<StartingMap>,
+  neighborhoods: List<Neighborhood>,
+  votes: Election,
+  other_votes: Election,
+  seed: Int,
+  events: [Event],
+) -> ProofOnly<Bool> {
+  claim result
+
+  var one = Exhibit.new(starts, neighborhoods, votes, seed)
+  var other = Exhibit.new(starts, neighborhoods, other_votes, seed)
+  for event in events {
+    invariant agree_apart_from_votes(one, other)
+
+    one.apply(event)
+    other.apply(event)
+  }
+
+  proof_only(identical(one.walk, other.walk))
+}
+
+// The same for one event, from any state. Two exhibits that differ only in their votes, and in the
+// tallies of those votes, still differ only in that way afterward.
 pub fn votes_move_no_line(take one: Exhibit, take other: Exhibit, event: Event) -> ProofOnly<Bool> {
   proved require agree_apart_from_votes(one, other)
 

@@ -36,6 +36,20 @@ fn run_on_screen(edit state: Exhibit) -> ui.Ending {
   ending
 }
 
+// The votes have no say in what an exhibit begins with. Its seed is the user's or a random one, and
+// its starting maps and neighborhoods are just as the town gives them.
+claim before Exhibit.new(starts, neighborhoods, _, seed) {
+  (any cli.read<Options>(_, _, _, _, _) returned options {
+    if options.seed is some(chosen) {
+      seed == chosen
+    } else {
+      Random.below(Int.max_value()) returned seed
+    }
+  })
+    and (any larkhaven.starting_maps() returned given { identical(starts, given) })
+    and (any larkhaven.neighborhoods() returned given { neighborhoods == given })
+}
+
 fn main() -> u8 {
   options = cli.read<Options>("districts") catch e { return cli.report(e) }
   seed = options.seed else Random.below(Int.max_value())
