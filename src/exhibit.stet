@@ -27,6 +27,10 @@ pub type Event =
   | next_neighborhood
   | toggle_page(Page)
 
+spec fn Event.begins_again(self) -> Bool {
+  self is :next_start | :toggle_compact | :next_neighborhood
+}
+
 pub type Exhibit {
   starts: List<StartingMap>,
   chosen: Size = 0,
@@ -89,6 +93,29 @@ pub fn Exhibit.apply(edit self, event: Event) {
   // Maps that were drawn under other requirements are never carried over.
   claim if @walk.requirements != old @walk.requirements {
     identical(@walk.visited, [@start().plan])
+  }
+
+  // A requirement stands until the visitor changes that very one.
+  claim event is :next_neighborhood
+    or @walk.requirements.kept_whole == old @walk.requirements.kept_whole
+  claim (event is :toggle_compact)
+    == (@walk.requirements.favors_compact != old @walk.requirements.favors_compact)
+
+  // Only a choice of requirement or starting map ends a sample, and only time adds to one.
+  claim if event.begins_again() {
+    identical(@walk.visited, [@start().plan])
+  } else if event is :beat and not old @is_paused {
+    identical(@walk, (old @walk).after(@pace.stages_per_beat))
+  } else {
+    identical(@walk, old @walk) and @tally == old @tally
+  }
+
+  // A sample is put away just as it was last charted, and gives way only to one that's as large.
+  claim event.begins_again() or @shelf.tallies == old @shelf.tallies
+  claim every kept in @shelf.tallies { kept == old @tally or (old @shelf.tallies).has(kept) }
+  claim every earlier in old @shelf.tallies { @shelf.has_as_large_as(earlier) }
+  claim if event.begins_again() and old @walk.visited.size > 1 {
+    @shelf.has_as_large_as(old @tally)
   }
 
   match event {

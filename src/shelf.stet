@@ -10,6 +10,13 @@ pub type Shelf { pub readonly tallies: List<Tally> = [] }
 
 pub fn Shelf.new() -> Shelf { Shelf {} }
 
+// Whether it has a sample of at least as many maps, under the same requirements.
+pub spec fn Shelf.has_as_large_as(self, tally: Tally) -> Bool {
+  any kept in @tallies {
+    kept.requirements == tally.requirements and kept.counts.sum() >= tally.counts.sum()
+  }
+}
+
 // The larger sample stays, so that passing briefly through a setting doesn't lose a long run.
 pub fn Shelf.keep(edit self, take finished: Tally) {
   // Each tally is kept exactly as it was finished.
@@ -19,6 +26,10 @@ pub fn Shelf.keep(edit self, take finished: Tally) {
   claim every kept in old @tallies {
     kept.requirements == finished.requirements or @tallies.has(kept)
   }
+
+  // The largest sample under each set of requirements is never lost.
+  claim every earlier in old @tallies { @has_as_large_as(earlier) }
+  claim if finished.counts.sum() > 1 { @has_as_large_as(finished) }
 
   // A walk that never left its starting map has nothing to compare.
   if finished.map_count() == 1 { return }

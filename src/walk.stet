@@ -18,6 +18,10 @@ pub type Walk {
 }
   claim @visited.size > 0 and identical(@visited[@visited.size - 1], @plan)
 
+  // No resident moves: every plan of the walk divides the very same town.
+  claim every plan in @visited { identical(plan.town, @plan.town) }
+  claim if @stage is :merged(found) { identical(found.plan.town, @plan.town) }
+
   // A required neighborhood is whole in every plan of the walk, and in the one that's coming.
   claim every plan in @visited { keeps_whole(plan, @requirements.kept_whole) }
   claim if @stage is :merged(found) { keeps_whole(found.plan, @requirements.kept_whole) }
