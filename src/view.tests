@@ -1,42 +1,4 @@
-// A Session runs the view with no terminal.
-import ./larkhaven
-import ./larkhaven_votes
-
-type Kiosk { state: Exhibit, session: ui.Session }
-
-fn Kiosk.new(columns: Int = 80, rows: Int = 24) -> Kiosk {
-  Kiosk {
-    state: Exhibit.new(
-      larkhaven.starting_maps(),
-      larkhaven.neighborhoods(),
-      larkhaven_votes.votes(),
-      seed: 1,
-    ),
-    session: ui.Session.new((columns, rows)),
-  }
-}
-
-fn Kiosk.screen(edit self) -> Text {
-  edit state = @state
-  @session.render((edit provider) => with ui.View = edit provider { show(edit state) }).text()
-}
-
-// Returns the screen after these keys.
-fn Kiosk.press(edit self, keys: Str) -> ignorable Text {
-  @session.send_keys(keys)
-  @screen()
-}
-
-// Returns the screen after the timer has fired this many times.
-fn Kiosk.wait(edit self, beats: Size) -> ignorable Text {
-  var screen = @screen()
-  for _ in 0..beats {
-    @session.advance(@state.pace.beat)
-    screen = @screen()
-  }
-
-  screen
-}
+import ./kiosk { Kiosk }
 
 fn screen_of_size(columns: Int, rows: Int) -> Text {
   var kiosk = Kiosk(columns, rows)

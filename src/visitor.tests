@@ -1,53 +1,51 @@
 // Checks the rules as a visitor could, from nothing but what's on the screen and the town's
 // published figures. It calls none of the code that checks plans or counts seats.
-import extra/term_ui as ui
-import ./exhibit { Exhibit }
+import ./election { Election }
+import ./kiosk { Kiosk }
 import ./larkhaven
 import ./larkhaven_votes
-import ./town { Block, BlockId }
-import ./view
+import ./palette
+import ./screen_reader { Districts, DrawnMap, Screen }
+import ./town { BlockId }
 
-type Cell = (Int, Int)
+const geography = larkhaven.geography()
+const neighborhoods = larkhaven.neighborhoods()
 
-// Where a block's mark is, on a screen of 80 by 24.
-fn mark_cell(block: Block) -> Cell { (Int(block.column) * 3 + 1, Int(block.row) * 2 + 2) }
+fn amber_lead(election: Election, ids: [BlockId]) -> Int {
+  ids.sum(id => election.in_block(id).amber - election.in_block(id).teal)
+}
 
-// Every cell that can be reached from `first` without crossing a line.
-fn enclosure(rows: [List<Char>], first: Cell) -> Set<Cell> {
-  var cells = Set<Cell>(), waiting: List<Cell> = [first]
-  while waiting.pop() is some((x, y)) {
-    if cells.has((x, y)) or rows[y][x] is '─'..='╿' { continue }
-    cells.add((x, y))
-    waiting.extend([(x - 1, y), (x + 1, y), (x, y - 1), (x, y + 1)])
+fn amber_wins(election: Election, districts: Districts) -> Size {
+  districts.count(ids => amber_lead(election, ids) > 0)
+}
+
+table mark_for(amber_lead: Int) -> Char {
+  0        => '='
+  1..=19   => '•'
+  -19..=-1 => '▴'
+  20..     => '●'
+  else     => '▲'
+}
+
+fn expect_true_marks(map: DrawnMap, election: Election) {
+  for id, cells in map.blocks {
+    marks = cells.map(cell => cell.glyph).filter(glyph => glyph is not ' ' | '░')
+    expect marks == [mark_for(amber_lead(election, [id]))]
   }
-
-  cells
 }
 
-// Groups the blocks by the enclosures that they're drawn in.
-fn districts_on(screen: Str) -> List<List<BlockId>> {
-  rows = screen.lines().map(line => line.char_list())
-  var enclosures = List<Set<Cell>>(), districts = List<List<BlockId>>()
-  for id, block in larkhaven.geography().blocks {
-    if enclosures.find_where(cells => cells.has(mark_cell(block))) is some(at) {
-      districts[at].push(id)
-    } else {
-      enclosures.push(enclosure(rows, mark_cell(block)))
-      districts.push([id])
-    }
+fn expect_true_winners(screen: Screen, map: DrawnMap, election: Election) {
+  leads = map.districts.map(ids => amber_lead(election, ids))
+  (amber, teal) = (leads.count(lead => lead > 0), leads.count(lead => lead < 0))
+  seats = "● ".repeat(amber) + "= ".repeat(7 - amber - teal) + "▲ ".repeat(teal)
+  expect screen.text.contains("Amber {amber} {seats}{teal} Teal")
+
+  for district, lead in leads {
+    fill = palette.deep(if lead > 0 { :amber } else if lead < 0 { :teal } else { none })
+    expect map.districts[district].all(
+      id => map.blocks[id].all(cell => cell.style.background == fill)
+    )
   }
-
-  districts
-}
-
-fn marks_on(screen: Str) -> List<Char> {
-  rows = screen.lines().map(line => line.char_list())
-  larkhaven.geography().blocks.map(mark_cell).map(((x, y)) => rows[y][x])
-}
-
-fn amber_wins(districts: [List<BlockId>]) -> Size {
-  votes = larkhaven_votes.votes()
-  districts.count(ids => ids.sum(id => votes.in_block(id).amber - votes.in_block(id).teal) > 0)
 }
 
 // Reads the number at the end of each bar.
@@ -63,19 +61,35 @@ fn chart_on(screen: Str) -> List<Int> {
   })
 }
 
-fn expect_fair(districts: [List<BlockId>], screen: Str) {
-  blocks = larkhaven.geography().blocks
-  expect districts.size == 7
-  expect districts.all(ids => 2850 <= ids.sum(id => Int(blocks[id].residents)) <= 3150)
-  expect screen.contains("Amber {amber_wins(districts)} ")
-  for neighborhood in larkhaven.neighborhoods() {
-    if not screen.contains("keep whole: {neighborhood.name}") { continue }
-    expect districts.any(ids => neighborhood.blocks.all(id => ids.has(id)))
+fn expect_fair(screen: Screen, map: DrawnMap) {
+  expect map.districts.size == 7
+  expect map.districts.all(
+    ids => 2850 <= ids.sum(id => Int(geography.blocks[id].residents)) <= 3150
+  )
+
+  required = neighborhoods
+    .filter(neighborhood => screen.text.contains("keep whole: {neighborhood.name}"))
+    .flat_map(neighborhood => neighborhood.blocks)
+  expect map.districts.any(ids => required.all(id => ids.has(id)))
+  for id, cells in map.blocks {
+    expect cells.any(cell => cell.glyph == '░') == required.has(id)
   }
 }
 
-fn render(edit session: ui.Session, edit state: Exhibit) -> Text {
-  session.render((edit provider) => with ui.View = edit provider { view.show(edit state) }).text()
+// The smallest window for each scale of the map.
+const windows = [(80, 24), (97, 24), (121, 33), (145, 33), (193, 42), (241, 51)]
+
+test "the map can be read at every scale" {
+  (election, scale) = (larkhaven_votes.votes(), each(0..windows.size))
+  var kiosk = Kiosk(windows[scale].0, windows[scale].1)
+  kiosk.press("n")
+  kiosk.wait(2)
+  screen = Screen(kiosk.frame())
+  map = screen.map_of(geography)
+  expect map.blocks[0].size == [2, 3, 8, 10, 21, 36][scale]
+  expect_true_marks(map, election)
+  expect_true_winners(screen, map, election)
+  expect_fair(screen, map)
 }
 
 table Action   | key: Str | beats: Size | restarts: Bool {
@@ -91,32 +105,36 @@ type Visit = List<Action> where it.size <= 12
 
 test "every map on the screen is fair, and the chart counts just those" (seed: u32, visit: Visit) {
   set_time_limit(120s)
-  var state =
-    Exhibit.new(larkhaven.starting_maps(), larkhaven.neighborhoods(), larkhaven_votes.votes(), seed)
-  var session = ui.Session.new((80, 24)), screen = render(edit session, edit state)
-  marks = marks_on(screen)
-  var shown = districts_on(screen), results: List<Size> = [amber_wins(shown)]
+  election = larkhaven_votes.votes()
+  var kiosk = Kiosk(seed: seed), shown = Screen(kiosk.frame()).map_of(geography).districts
+  var results: List<Size> = [amber_wins(election, shown)]
   for action in visit {
-    session.send_keys(action.key)
+    kiosk.send_keys(action.key)
     if action.restarts { results.clear() }
     for beat in 0..=action.beats {
-      if beat > 0 { session.advance(state.pace.beat) }
-      screen = render(edit session, edit state)
-      expect marks_on(screen) == marks
+      // The timer skips the beats that it misses, so this is one beat at any pace.
+      if beat > 0 { kiosk.pass_time(1s) }
+      screen = Screen(kiosk.frame())
+      map = screen.map_of(geography)
+      expect_true_marks(map, election)
 
-      districts = districts_on(screen)
-      if screen.contains("districts merge") {
+      districts = map.districts
+      if screen.text.contains("districts merge") {
         // Two districts have become one, and the rest are as they were.
         expect districts.size == 6 and districts.count(ids => shown.has(ids)) == 5
       } else {
-        expect_fair(districts, screen)
-        if results.is_empty() or districts != shown { results.push(amber_wins(districts)) }
+        expect_fair(screen, map)
+        expect_true_winners(screen, map, election)
+        if results.is_empty() or districts != shown {
+          results.push(amber_wins(election, districts))
+        }
+
         shown = districts
       }
 
-      expect chart_on(screen) == List.filled_by(8, seats => results.count(won => won == seats))
-      expect screen.contains("start ▶{results[0]}│")
-        and screen.contains("sample of {results.size} map")
+      expect chart_on(screen.text) == List.filled_by(8, seats => results.count(won => won == seats))
+      expect screen.text.contains("start ▶{results[0]}│")
+        and screen.text.contains("sample of {results.size} map")
     }
   }
 }

@@ -1,0 +1,51 @@
+// Runs the exhibit's view with no terminal.
+import extra/term_ui as ui
+import extra/tui { Frame }
+import ./election { Election }
+import ./exhibit { Exhibit }
+import ./larkhaven
+import ./larkhaven_votes
+import ./view
+
+pub type Kiosk { state: Exhibit, session: ui.Session }
+
+pub fn Kiosk.new(
+  columns: Int = 80,
+  rows: Int = 24,
+  seed: Int = 1,
+  election: Election = larkhaven_votes.votes(),
+) -> Kiosk {
+  Kiosk {
+    state: Exhibit.new(larkhaven.starting_maps(), larkhaven.neighborhoods(), election, seed),
+    session: ui.Session.new((columns, rows)),
+  }
+}
+
+pub fn Kiosk.frame(edit self) -> Frame {
+  edit state = @state
+  @session.render((edit provider) => with ui.View = edit provider { view.show(edit state) })
+}
+
+pub fn Kiosk.screen(edit self) -> Text { @frame().text() }
+
+// These three take effect in the next frame.
+pub fn Kiosk.send_keys(edit self, keys: Str) { @session.send_keys(keys) }
+pub fn Kiosk.resize(edit self, size: (Int, Int)) { @session.resize(size) }
+pub fn Kiosk.pass_time(edit self, time: Duration) { @session.advance(time) }
+
+// Returns the screen after these keys.
+pub fn Kiosk.press(edit self, keys: Str) -> ignorable Text {
+  @send_keys(keys)
+  @screen()
+}
+
+// Returns the screen after the timer has fired this many times.
+pub fn Kiosk.wait(edit self, beats: Size) -> ignorable Text {
+  var screen = @screen()
+  for _ in 0..beats {
+    @pass_time(@state.pace.beat)
+    screen = @screen()
+  }
+
+  screen
+}
