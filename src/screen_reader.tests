@@ -1,6 +1,6 @@
 // Reads the exhibit back from a screen of any size. It finds each thing by how it looks, and calls
 // none of the code that lays out or draws it.
-import extra/tui { Frame, Style }
+import extra/tui { Color, Frame, Style }
 import ./town { BlockId, Town }
 
 pub data Cell { glyph: Char, style: Style }
@@ -70,4 +70,63 @@ fn Screen.flood(self, edit owners: List<List<Size?>>, first: (Int, Int), distric
     owners[y][x] = district
     waiting.extend([(x - 1, y), (x + 1, y), (x, y - 1), (x, y + 1)])
   }
+}
+
+// `length` is in eighths of a cell, and a bar with no length has no color.
+pub data Bar { length: Int, color: Color? }
+
+pub data ChartRow { seats: Int, bar: Bar, count: Int, is_start: Bool, is_bold: Bool }
+
+// Returns the chart's labeled rows, from the top. A thick bar's other rows have to match them.
+pub fn Screen.chart(self) -> List<ChartRow> {
+  bounds = @map_bounds() else panic("there's no map in {@text}")
+  var labeled = List<(Int, ChartRow)>(), unlabeled = List<(Int, Bar)>()
+  for y, row in @rows {
+    side = row[bounds.right + 1..]
+    axis = side.find_where(cell => cell.is_line()) else continue
+    (label, after_axis) = (side[axis - 1], side[axis + 1..])
+    bar = bar_in(after_axis)
+    if label.glyph.to_digit(10) is some(seats) {
+      labeled.push(
+        (
+          y,
+          ChartRow {
+            seats,
+            bar,
+            count: if text_of(after_axis).words().last() is some(word) {
+              number_in(word)
+            } else {
+              0
+            },
+            is_start: text_of(side).contains("start ▶"),
+            is_bold: label.style.bold,
+          },
+        )
+      )
+    } else if bar.length > 0 {
+      unlabeled.push((y, bar))
+    }
+  }
+
+  for (y, bar) in unlabeled {
+    (_, nearest) = labeled.min_by(((at, _)) => (at - y).abs()) else panic("no bar has a label")
+    expect bar == nearest.bar
+  }
+
+  labeled.map(((_, row)) => row)
+}
+
+// Unicode lists the block elements from a whole cell down to an eighth.
+fn bar_in(cells: [Cell]) -> Bar {
+  filled = cells.filter(cell => cell.glyph is '█'..='▏')
+  Bar {
+    length: filled.sum(cell => Int('▏') - Int(cell.glyph) + 1),
+    color: filled.first()?.style.color,
+  }
+}
+
+fn text_of(cells: [Cell]) -> Text { cells.map(cell => "{cell.glyph}").join("") }
+
+fn number_in(word: Str) -> Int {
+  word.replace(",", "").to_int() else panic("{word} isn't a number")
 }

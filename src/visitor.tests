@@ -1,5 +1,6 @@
 // Checks the rules as a visitor could, from nothing but what's on the screen and the town's
 // published figures. It calls none of the code that checks plans or counts seats.
+import sim
 import ./election { Election }
 import ./kiosk { Kiosk }
 import ./larkhaven
@@ -48,17 +49,23 @@ fn expect_true_winners(screen: Screen, map: DrawnMap, election: Election) {
   }
 }
 
-// Reads the number at the end of each bar.
-fn chart_on(screen: Str) -> List<Int> {
-  List.filled_by(8, seats => {
-    line = screen.lines()[9 + seats]
-    (_, some(bar)) = line.cut_text("{seats}│") else panic("there's no bar in {line}")
-    if bar.is_blank() {
-      0
-    } else {
-      bar.words().list()[1].to_int() else panic("no count in {line}")
-    }
-  })
+// `results` has the result of each map in the sample, and `shown` that of the map on the screen.
+fn expect_true_chart(screen: Screen, results: [Size], shown: Size) {
+  chart = screen.chart()
+  expect chart.map(row => row.seats) == [0, 1, 2, 3, 4, 5, 6, 7]
+  for row in chart {
+    expect row.count == results.count(won => won == row.seats)
+    expect row.is_start == (row.seats == results[0])
+    expect row.is_bold == (row.seats == shown)
+    expect (row.bar.color == palette.bright(:amber)) == (row.seats == shown)
+    expect (row.bar.length > 0) == (row.count > 0)
+
+    // The bars are in proportion, but for being rounded up to an eighth of a cell.
+    expect chart.all(other => (row.bar.length - 1) * other.count <= other.bar.length * row.count)
+  }
+
+  expect screen.text.contains("in a sample of {results.size.with_commas()} map")
+  expect screen.text.contains("Only a sample, so not the odds")
 }
 
 fn expect_fair(screen: Screen, map: DrawnMap) {
@@ -95,21 +102,22 @@ test "the map can be read at every scale" {
 table Action   | key: Str | beats: Size | restarts: Bool {
   glance       | ""       | 1           | false
   watch        | ""       | 5           | false
+  resize       | ""       | 1           | false
   pause        | " "      | 1           | false
   compact      | "c"      | 0           | true
   neighborhood | "n"      | 0           | true
   start        | "s"      | 0           | true
 }
 
-type Visit = List<Action> where it.size <= 12
-
-test "every map on the screen is fair, and the chart counts just those" (seed: u32, visit: Visit) {
-  set_time_limit(120s)
+// Checks every screen of a visit, and returns the results in its last sample.
+fn checked_visit(seed: Int, window: (Int, Int), visit: [Action]) -> ignorable List<Size> {
   election = larkhaven_votes.votes()
-  var kiosk = Kiosk(seed: seed), shown = Screen(kiosk.frame()).map_of(geography).districts
+  var kiosk = Kiosk(window.0, window.1, seed)
+  var shown = Screen(kiosk.frame()).map_of(geography).districts
   var results: List<Size> = [amber_wins(election, shown)]
   for action in visit {
     kiosk.send_keys(action.key)
+    if action is :resize { kiosk.resize((80 + Sim.below(180), 24 + Sim.below(40))) }
     if action.restarts { results.clear() }
     for beat in 0..=action.beats {
       // The timer skips the beats that it misses, so this is one beat at any pace.
@@ -132,9 +140,25 @@ test "every map on the screen is fair, and the chart counts just those" (seed: u
         shown = districts
       }
 
-      expect chart_on(screen.text) == List.filled_by(8, seats => results.count(won => won == seats))
-      expect screen.text.contains("start ▶{results[0]}│")
-        and screen.text.contains("sample of {results.size} map")
+      expect_true_chart(screen, results, amber_wins(election, shown))
     }
   }
+
+  results
+}
+
+type Actions = List<Action> where it.size <= 12
+
+test "every map on the screen is fair, and the chart counts just those" (
+  seed: u32,
+  actions: Actions,
+) {
+  set_time_limit(120s)
+  checked_visit(seed, (80, 24), actions)
+}
+
+// Most generated visits are too short for the result to change.
+test "the lit bar follows the map away from the starting result, at every scale" {
+  results = checked_visit(1, each(windows), List.filled(6, Action.watch))
+  expect results.any(won => won != results[0])
 }
