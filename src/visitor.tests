@@ -1,7 +1,8 @@
-// Checks the rules as a visitor could, from nothing but what's on the screen and the town's
-// published figures. It calls none of the code that checks plans or counts seats.
-import sim
-import ./election { Election }
+// Checks the rules as a visitor could, from what's on the screen and the town's published figures,
+// with its own sums for sizes and seats. A visitor misses the maps that go by in a race or behind
+// another page, so a model that knows no votes says which maps there have been.
+import ./election { Election, Votes }
+import ./exhibit_model { Model }
 import ./kiosk { Kiosk }
 import ./larkhaven
 import ./larkhaven_votes
@@ -99,66 +100,146 @@ test "the map can be read at every scale" {
   expect_fair(screen, map)
 }
 
-table Action   | key: Str | beats: Size | restarts: Bool {
-  glance       | ""       | 1           | false
-  watch        | ""       | 5           | false
-  resize       | ""       | 1           | false
-  pause        | " "      | 1           | false
-  compact      | "c"      | 0           | true
-  neighborhood | "n"      | 0           | true
-  start        | "s"      | 0           | true
+type Visit { kiosk: Kiosk, model: Model, election: Election, is_window_too_small: Bool = false }
+
+fn Visit.new(seed: Int, election: Election = larkhaven_votes.votes()) -> Visit {
+  var visit = Visit { kiosk: Kiosk(seed: seed, election: election), model: Model(seed), election }
+  visit.look()
+  visit
 }
 
-// Checks every screen of a visit, and returns the results in its last sample.
-fn checked_visit(seed: Int, window: (Int, Int), visit: [Action]) -> ignorable List<Size> {
-  election = larkhaven_votes.votes()
-  var kiosk = Kiosk(window.0, window.1, seed)
-  var shown = Screen(kiosk.frame()).map_of(geography).districts
-  var results: List<Size> = [amber_wins(election, shown)]
-  for action in visit {
-    kiosk.send_keys(action.key)
-    if action is :resize { kiosk.resize((80 + Sim.below(180), 24 + Sim.below(40))) }
-    if action.restarts { results.clear() }
-    for beat in 0..=action.beats {
-      // The timer skips the beats that it misses, so this is one beat at any pace.
-      if beat > 0 { kiosk.pass_time(1s) }
-      screen = Screen(kiosk.frame())
-      map = screen.map_of(geography)
-      expect_true_marks(map, election)
+fn Visit.press(edit self, keys: Str) {
+  for key in keys.chars {
+    @kiosk.send_keys("{key}")
+    @model.press(key)
+    @look()
+  }
+}
 
-      districts = map.districts
-      if screen.text.contains("districts merge") {
-        // Two districts have become one, and the rest are as they were.
-        expect districts.size == 6 and districts.count(ids => shown.has(ids)) == 5
-      } else {
-        expect_fair(screen, map)
-        expect_true_winners(screen, map, election)
-        if results.is_empty() or districts != shown {
-          results.push(amber_wins(election, districts))
-        }
+fn Visit.watch(edit self, beats: Size) {
+  for _ in 0..beats {
+    // The timer skips the beats that it misses, so this is one beat at any pace.
+    @kiosk.pass_time(1s)
+    @model.beat()
+    @look()
+  }
+}
 
-        shown = districts
-      }
+fn Visit.resize(edit self, window: (Int, Int)) {
+  @kiosk.resize(window)
+  @is_window_too_small = window.0 < 80 or window.1 < 24
+  @look()
+}
 
-      expect_true_chart(screen, results, amber_wins(election, shown))
-    }
+fn Visit.results(self) -> List<Size> { @model.sample.maps.map(map => amber_wins(@election, map)) }
+
+// Checks all that's on the screen. This follows every key, beat and change of size.
+fn Visit.look(edit self) {
+  screen = Screen(@kiosk.frame())
+  if @is_window_too_small {
+    expect screen.text.contains("at least 80 by 24")
+    return
   }
 
-  results
+  expect screen.text.contains("keep whole: {@model.kept_whole()?.name else "none"} ")
+  expect screen.text.contains(" {@model.sample.title}\n")
+  expect_true_chart(screen, @results(), amber_wins(@election, @model.shown_map()))
+
+  map = screen.map_of(geography)
+  expect_true_marks(map, @election)
+  expect screen.text.contains("districts merge") == (@model.shown_merge() is not none)
+  if @model.shown_merge() is some(merged) {
+    // Two districts have become one, and the rest are as they were.
+    expect map.districts == merged and map.districts.size == 6
+    expect map.districts.count(ids => @model.shown_map().has(ids)) == 5
+  } else {
+    expect map.districts == @model.shown_map()
+    expect_fair(screen, map)
+    expect_true_winners(screen, map, @election)
+  }
 }
 
+type Voting = as_published | sides_swapped | amber_landslide | all_tied
+
+fn Voting.election(self) -> Election {
+  published = larkhaven_votes.votes()
+  Election.new(List.filled_by(geography.blocks.size, id => {
+    votes = published.in_block(id)
+    match self {
+      :as_published => votes
+      :sides_swapped => Votes { amber: votes.teal, teal: votes.amber }
+      :amber_landslide => Votes { amber: 90, teal: 10 }
+      :all_tied => Votes { amber: 40, teal: 40 }
+    }
+  }))
+}
+
+table Key      | text: Str {
+  pause        | " "
+  faster       | "+"
+  slower       | "-"
+  compact      | "c"
+  neighborhood | "n"
+  start        | "s"
+  view_start   | "v"
+}
+
+type Columns = Int where 70 <= it <= 260
+type Rows = Int where 20 <= it <= 64
+type Action = glance | watch | race | press(Key) | resize(Columns, Rows)
 type Actions = List<Action> where it.size <= 12
 
 test "every map on the screen is fair, and the chart counts just those" (
   seed: u32,
+  voting: Voting,
   actions: Actions,
 ) {
   set_time_limit(120s)
-  checked_visit(seed, (80, 24), actions)
+  var visit = Visit(seed, voting.election())
+  for action in actions {
+    match action {
+      :glance => {}
+      :watch => visit.watch(4)
+      :race => visit.press("+++")
+      :press(key) => visit.press(key.text)
+      :resize(columns, rows) => visit.resize((columns, rows))
+    }
+
+    visit.watch(1)
+  }
 }
 
-// Most generated visits are too short for the result to change.
+// Most generated visits are short, so the tests below go to the places that those seldom reach.
+
 test "the lit bar follows the map away from the starting result, at every scale" {
-  results = checked_visit(1, each(windows), List.filled(6, Action.watch))
-  expect results.any(won => won != results[0])
+  var visit = Visit(seed: 1)
+  visit.resize(each(windows))
+  visit.watch(30)
+  expect visit.results().any(won => won != 3)
+}
+
+test "the starting map is shown whole, with its own result, while the walk goes on" {
+  var visit = Visit(seed: 1)
+  visit.press("snv")
+  visit.watch(30)
+  visit.press("v")
+  expect visit.results().size == 11 and visit.results().any(won => won != 4)
+}
+
+test "a race counts every map that goes by, and draws the same lines under any votes" {
+  var visit = Visit(seed: 1, election: each(Voting.all).election())
+  visit.watch(each(0..3))  // The race can begin at any stage of a redraw.
+  visit.press("++")
+  visit.watch(3)
+  visit.press("-")
+  visit.watch(1)
+  expect visit.results().size > 60
+}
+
+test "the walk goes on while the window is too small" {
+  var visit = Visit(seed: 1)
+  visit.resize(each((79, 24), (80, 23)))
+  visit.watch(9)
+  visit.resize((80, 24))
+  expect visit.results().size == 4
 }

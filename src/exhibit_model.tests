@@ -1,0 +1,95 @@
+// A plain account of what the exhibit should be showing, written from README.md and NOTES.md. It
+// takes its lines from a Walk of its own, and is never given any votes.
+import ./larkhaven
+import ./plan { District, Plan }
+import ./requirements { Neighborhood, Requirements }
+import ./screen_reader { Districts }
+import ./town { BlockId }
+import ./walk { Walk }
+
+// `maps` has each map visited, beginning with the starting map.
+pub data Sample { title: Text, maps: List<Districts> }
+
+pub type Showing = live | start
+
+// The paces are numbered from the slowest.
+const racing = 3
+
+pub type Model {
+  pub readonly sample: Sample,
+  pub readonly showing: Showing = :live,
+  walk: Walk,
+  pace: Int = 1,
+  is_paused: Bool = false,
+  // Every c, n and s that has been pressed.
+  choices: Text = "",
+}
+
+pub fn Model.new(seed: Int) -> Model {
+  start = larkhaven.starting_maps()[0].plan
+  Model { sample: first_sample(start, Requirements {}), walk: Walk(start, Requirements {}, seed) }
+}
+
+fn first_sample(start: Plan, requirements: Requirements) -> Sample {
+  var title: Text = if requirements.favors_compact { "Compact" } else { "Any shape" }
+  if requirements.kept_whole is some(kept) { title += ", {kept.name} whole" }
+  Sample { title, maps: [grouped(start.districts)] }
+}
+
+fn grouped(owners: [District]) -> Districts {
+  var blocks = Map<District, List<BlockId>>()
+  for id, owner in owners { blocks.get_or_insert(owner, []).push(id) }
+  blocks.values()
+}
+
+pub fn Model.press(edit self, key: Char) {
+  match key {
+    ' ' => @is_paused = not @is_paused
+    '+' => @pace = min(@pace + 1, racing)
+    '-' => @pace = max(@pace - 1, 0)
+    'v' => @showing = if @showing is :start { :live } else { :start }
+    'c' | 'n' | 's' => @choose(key)
+    else => panic("the model has no key {key}")
+  }
+}
+
+fn Model.choose(edit self, key: Char) {
+  @choices.push_char(key)
+  start = larkhaven.starting_maps()[@choices.count("s") % 3].plan
+  requirements = Requirements {
+    favors_compact: @choices.count("c") % 2 == 1,
+    kept_whole: larkhaven.neighborhoods().get(@choices.count("n") % 5 - 1),
+  }
+
+  @walk.restart(start, requirements)
+  @sample = first_sample(start, requirements)
+}
+
+pub fn Model.beat(edit self) {
+  if @is_paused { return }
+  stages = if @pace == racing { 60 } else { 1 }
+  for _ in 0..stages {
+    // As for someone who's watching, there's a new map when the lines have changed.
+    _ = @walk.advance()
+    districts = grouped(@walk.plan.districts)
+    if districts != @sample.maps.last() { @sample.maps.push(districts) }
+  }
+}
+
+pub fn Model.kept_whole(self) -> Neighborhood? { @walk.requirements.kept_whole }
+
+// While two districts are merged, this is the map from before.
+pub fn Model.shown_map(self) -> Districts {
+  if @showing is :start { @sample.maps[0] } else { grouped(@walk.plan.districts) }
+}
+
+// Returns what's drawn while two districts are shown merged, and none at any other time.
+pub fn Model.shown_merge(self) -> Districts? {
+  if @showing is not :live or @is_paused or @pace == racing { return none }
+  :merged(found) = @walk.stage else return none
+  grouped(@walk.plan.districts.map(own => if own == found.pair.first {
+    found.pair.second
+  } else {
+    own
+  }))
+}
