@@ -10,13 +10,15 @@ import ./walk { Walk }
 // `maps` has each map visited, beginning with the starting map.
 pub data Sample { title: Text, maps: List<Districts> }
 
-pub type Showing = live | start
+pub type Showing = live | start | samples
 
 // The paces are numbered from the slowest.
 const racing = 3
 
 pub type Model {
   pub readonly sample: Sample,
+  // Every sample that has ended, oldest first.
+  finished: List<Sample> = [],
   pub readonly showing: Showing = :live,
   walk: Walk,
   pace: Int = 1,
@@ -48,6 +50,7 @@ pub fn Model.press(edit self, key: Char) {
     '+' => @pace = min(@pace + 1, racing)
     '-' => @pace = max(@pace - 1, 0)
     'v' => @showing = if @showing is :start { :live } else { :start }
+    't' => @showing = if @showing is :samples { :live } else { :samples }
     'c' | 'n' | 's' => @choose(key)
     else => panic("the model has no key {key}")
   }
@@ -62,7 +65,7 @@ fn Model.choose(edit self, key: Char) {
   }
 
   @walk.restart(start, requirements)
-  @sample = first_sample(start, requirements)
+  @finished.push(replace(edit @sample, first_sample(start, requirements)))
 }
 
 pub fn Model.beat(edit self) {
@@ -74,6 +77,12 @@ pub fn Model.beat(edit self) {
     districts = grouped(@walk.plan.districts)
     if districts != @sample.maps.last() { @sample.maps.push(districts) }
   }
+}
+
+// The largest finished sample under each set of requirements. Of two as large, it's the later.
+pub fn Model.earlier_samples(self) -> List<Sample> {
+  by_title = @finished.filter(sample => sample.maps.size > 1).group_by(sample => sample.title)
+  by_title.values().filter_map(samples => copy samples.sorted_by(sample => sample.maps.size).last())
 }
 
 pub fn Model.kept_whole(self) -> Neighborhood? { @walk.requirements.kept_whole }

@@ -130,3 +130,51 @@ fn text_of(cells: [Cell]) -> Text { cells.map(cell => "{cell.glyph}").join("") }
 fn number_in(word: Str) -> Int {
   word.replace(",", "").to_int() else panic("{word} isn't a number")
 }
+
+pub data TableCell { seats: Int, share: Text, is_start: Bool }
+pub data TableRow { title: Text, maps: Int, cells: List<TableCell>, is_earlier: Bool }
+
+// Returns the rows of the table of samples. A figure belongs to the heading that it's under.
+pub fn Screen.samples(self) -> List<TableRow> {
+  lines = @rows.map(row => text_of(row))
+  (some(heading), some(divider), some(legend)) = (
+    lines.find_where(line => line.contains("This sample")),
+    lines.find_where(line => line.contains("The largest earlier sample")),
+    lines.find_where(line => line.contains("▶ marks the starting map")),
+  ) else panic("there's no table in {@text}")
+
+  var rows = List<TableRow>()
+  for y in heading + 1..legend {
+    if y == divider or lines[y].is_blank() or lines[y].contains("None yet") { continue }
+    columns = under_headings(@rows[heading], @rows[y])
+    (title, some(maps)) = columns[0].1.cut_last(' ') else panic("there's no count in {lines[y]}")
+    cells = columns[1..].map(((seats, figure)) => TableCell {
+      seats: number_in(seats),
+      share: figure.trim_prefix("▶"),
+      is_start: figure.starts_with("▶"),
+    })
+
+    rows.push(TableRow {
+      title: title.trim(),
+      maps: number_in(maps),
+      cells,
+      is_earlier: y > divider,
+    })
+  }
+
+  rows
+}
+
+// Returns each heading with what's under it. Columns are aligned on the right, so one ends with
+// the word "maps", and then one with each digit.
+fn under_headings(headings: [Cell], row: [Cell]) -> List<(Text, Text)> {
+  var columns = List<(Text, Text)>(), left = 0
+  for x, cell in headings {
+    heading = text_of(headings[left..x + 1])
+    if not cell.glyph.is_digit() and not heading.ends_with("maps") { continue }
+    columns.push((heading.trim(), text_of(row[left..x + 1]).trim()))
+    left = x + 1
+  }
+
+  columns
+}

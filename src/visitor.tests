@@ -2,7 +2,7 @@
 // with its own sums for sizes and seats. A visitor misses the maps that go by in a race or behind
 // another page, so a model that knows no votes says which maps there have been.
 import ./election { Election, Votes }
-import ./exhibit_model { Model }
+import ./exhibit_model { Model, Sample }
 import ./kiosk { Kiosk }
 import ./larkhaven
 import ./larkhaven_votes
@@ -19,6 +19,10 @@ fn amber_lead(election: Election, ids: [BlockId]) -> Int {
 
 fn amber_wins(election: Election, districts: Districts) -> Size {
   districts.count(ids => amber_lead(election, ids) > 0)
+}
+
+fn results_of(election: Election, sample: Sample) -> List<Size> {
+  sample.maps.map(map => amber_wins(election, map))
 }
 
 table mark_for(amber_lead: Int) -> Char {
@@ -65,8 +69,34 @@ fn expect_true_chart(screen: Screen, results: [Size], shown: Size) {
     expect chart.all(other => (row.bar.length - 1) * other.count <= other.bar.length * row.count)
   }
 
+  expect screen.text.contains("Districts won by Amber")
   expect screen.text.contains("in a sample of {results.size.with_commas()} map")
   expect screen.text.contains("Only a sample, so not the odds")
+}
+
+fn share_for(count: Size, total: Size) -> Text {
+  if count == 0 { return "·" }
+  if count == total { return "100%" }
+  percent = (100.0 * F64(count) / F64(total)).round()
+  if percent < 1.0 { "<1%" } else if percent > 99.0 { ">99%" } else { "{percent}%" }
+}
+
+// The first of `samples` is the current one.
+fn expect_true_table(screen: Screen, samples: [Sample], election: Election) {
+  rows = screen.samples()
+  expect rows.map(row => row.title) == samples.map(sample => sample.title)
+  for at, row in rows {
+    results = results_of(election, samples[at])
+    expect row.maps == results.size and row.is_earlier == (at > 0)
+    expect row.cells.map(cell => cell.seats) == [0, 1, 2, 3, 4, 5, 6, 7]
+    for cell in row.cells {
+      expect cell.share == share_for(results.count(won => won == cell.seats), results.size)
+      expect cell.is_start == (cell.seats == results[0])
+    }
+  }
+
+  expect screen.text.contains("Districts won by Amber, as a share of each sample")
+  expect screen.text.contains("These are only samples")
 }
 
 fn expect_fair(screen: Screen, map: DrawnMap) {
@@ -131,7 +161,7 @@ fn Visit.resize(edit self, window: (Int, Int)) {
   @look()
 }
 
-fn Visit.results(self) -> List<Size> { @model.sample.maps.map(map => amber_wins(@election, map)) }
+fn Visit.results(self) -> List<Size> { results_of(@election, @model.sample) }
 
 // Checks all that's on the screen. This follows every key, beat and change of size.
 fn Visit.look(edit self) {
@@ -142,6 +172,10 @@ fn Visit.look(edit self) {
   }
 
   expect screen.text.contains("keep whole: {@model.kept_whole()?.name else "none"} ")
+  if @model.showing is :samples {
+    return expect_true_table(screen, [@model.sample] + @model.earlier_samples(), @election)
+  }
+
   expect screen.text.contains(" {@model.sample.title}\n")
   expect_true_chart(screen, @results(), amber_wins(@election, @model.shown_map()))
 
@@ -182,6 +216,7 @@ table Key      | text: Str {
   neighborhood | "n"
   start        | "s"
   view_start   | "v"
+  samples      | "t"
 }
 
 type Columns = Int where 70 <= it <= 260
@@ -234,6 +269,45 @@ test "a race counts every map that goes by, and draws the same lines under any v
   visit.press("-")
   visit.watch(1)
   expect visit.results().size > 60
+}
+
+test "the table has the true figures of a sample under every set of requirements" {
+  var visit = Visit(seed: 1)
+  visit.press("++t")
+  for key in "nnnncnnnnn".chars {
+    visit.watch(1)
+    visit.press("s{key}")
+  }
+
+  for window in windows { visit.resize(window) }
+  expect visit.model.earlier_samples().size == 10
+}
+
+test "an earlier sample gives way to one that's as large, and not to a smaller one" {
+  var visit = Visit(seed: 1)
+  visit.press("++t")
+  for beats in [2, 1, 2, 3] {
+    visit.watch(beats)
+    visit.press("s")
+  }
+
+  expect visit.model.earlier_samples().map(sample => sample.maps.size) == [61]
+}
+
+test "a rare result still shows in a sample of over a thousand maps" {
+  set_time_limit(120s)
+  var visit = Visit(seed: 2)  // Not every seed gives a result that's so rare.
+  visit.press("++")
+  visit.watch(50)
+  visit.press("t")
+  expect visit.results().size == 1001 and visit.kiosk.screen().contains("<1%")
+}
+
+test "the table can be read when Amber wins every seat, or none" {
+  var visit = Visit(seed: 1, election: each(Voting.amber_landslide, Voting.all_tied).election())
+  visit.press("t")
+  visit.watch(3)
+  expect visit.kiosk.screen().contains("▶100%")
 }
 
 test "the walk goes on while the window is too small" {
