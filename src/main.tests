@@ -2,6 +2,9 @@
 import sockets { FakeSignals }
 import system { FakeEnv, FakeLog, FakeStdin, FakeStdout }
 import unix { FakeTerminal }
+import extra/tui
+import ./exhibit_model { Model }
+import ./screen_reader { Screen }
 
 with Env = FakeEnv.new(),
   Log = FakeLog.new(),
@@ -48,4 +51,23 @@ test "a seed repeats a series of maps" {
   run_as_written()
   expect output_with_seed("7") == output_with_seed("7")
   expect output_with_seed("7") != output_with_seed("8")
+}
+
+test "what reaches a resized terminal is the map that the seed alone leads to" {
+  run_as_written()
+  Env.arguments = ["--seed", "7"]
+  Terminal.after(1s, 145, 33)
+  Stdin.after(3s, "q")
+  expect main() == 0
+
+  // The picture is cleared when the program leaves the alternate screen.
+  var pane = tui.Pane.new(145, 33, 0), model = Model(seed: 7)
+  _ = pane.push(Stdout.out.cut_bytes("\x1b[?1049l").0)
+  for _ in 0..8 { model.beat() }
+
+  screen = Screen(pane.frame(0))
+  map = screen.map_of(larkhaven.geography())
+  expect map.districts == model.shown_map() and map.blocks[0].size == 10
+  expect screen.chart().sum(row => row.count) == 4
+  expect screen.text.contains("● Amber 7,944  ▲ Teal 7,762")
 }

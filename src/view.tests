@@ -38,6 +38,18 @@ test "+ and - change the pace" {
   expect kiosk.press("-").contains("pace: brisk")
 }
 
+test "the paces run from one map in about 3 seconds to over 100 a second" {
+  (presses, new_maps) = each(("-", 2), ("", 6), ("+", 17), ("++", 800))
+  var kiosk = Kiosk()
+  kiosk.press(presses)
+  for _ in 0..600 {
+    kiosk.pass_time(10ms)
+    _ = kiosk.frame()
+  }
+
+  expect kiosk.screen().contains("in a sample of {1 + new_maps} maps")
+}
+
 test "the seats follow the map, and the votes don't" {
   var kiosk = Kiosk()
   expect kiosk.screen().contains("Amber 3 ● ● ● ▲ ▲ ▲ ▲ 4 Teal")
