@@ -1,6 +1,9 @@
 import ./election { Votes }
 import ./larkhaven
 import ./larkhaven_votes
+import ./plan { Plan }
+import ./small_towns { total_border }
+import ./town { Town }
 
 fn after(events: [Event], election: Election = larkhaven_votes.votes()) -> Exhibit {
   var state = Exhibit.new(larkhaven.starting_maps(), larkhaven.neighborhoods(), election, seed: 1)
@@ -42,6 +45,16 @@ test "a map is counted when its new border appears" {
   expect after([:faster, :faster, :beat]).tally.map_count() == 21
 }
 
+test "a search that finds no new border counts nothing" {
+  plan = Plan.from_drawing(Frozen.of(Town.from_drawing("5 5 5 5", 2)), "1 1 2 2")
+  election = Election.new(List.filled(4, Votes { amber: 2, teal: 1 }))
+  var state = Exhibit.new([StartingMap { name: "Street", plan }], [], election, seed: 1)
+  for _ in 0..6 {
+    state.apply(:beat)
+    expect state.visible_stage() is :settled and state.tally.counts == [0, 0, 1]
+  }
+}
+
 test "a pause keeps the chart, and another starting map begins it again" {
   expect after([:beat, :beat, :toggle_pause, :beat, :toggle_pause]).tally.map_count() == 2
 
@@ -54,6 +67,24 @@ test "favoring compact shapes begins the chart again from the starting map" {
   expect state.is_at_start() and state.visible_stage() is :settled
   expect state.tally.map_count() == 1 and state.tally.requirements.favors_compact
   expect after([:toggle_compact, :next_start]).tally.requirements.favors_compact
+}
+
+fn borders_in_a_race(take state: Exhibit) -> Int {
+  var total = 0
+  for _ in 0..10 {
+    state.apply(:beat)
+    total += total_border(state.walk.plan)
+  }
+
+  total
+}
+
+test "a sample that's labeled compact has shorter borders, whichever neighborhood stays whole" {
+  var events: List<Event> = [:faster, :faster]
+  events.grow_by(each(0..=4), :next_neighborhood)
+  (usual, compact) = (after(events), after(events + [:toggle_compact]))
+  expect compact.tally.requirements.favors_compact and not usual.tally.requirements.favors_compact
+  expect borders_in_a_race(compact) * 100 < borders_in_a_race(usual) * 90
 }
 
 test "requiring each neighborhood in turn, and then none, begins the chart again" {

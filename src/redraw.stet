@@ -43,7 +43,7 @@ pub fn find(plan: Plan, requirements: Requirements, edit rng: Rng) -> Redraw? {
   none
 }
 
-spec fn moves_only_within(pair: Pair, before: [District], after: [District]) -> Bool {
+pub spec fn moves_only_within(pair: Pair, before: [District], after: [District]) -> Bool {
   after.size == before.size and every id in 0..before.size {
     after[id] == before[id] or (pair.has(before[id]) and pair.has(after[id]))
   }

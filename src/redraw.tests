@@ -1,7 +1,7 @@
 import random
 import ./larkhaven
 import ./requirements { Neighborhood }
-import ./small_towns { every_plan, renumbered, square }
+import ./small_towns { every_plan, renumbered, square, total_border }
 
 // Returns the plans that follow `start`, one after another.
 fn plans_after(
@@ -50,15 +50,6 @@ test "it gives up on a town that has only one plan" {
   expect find(Plan.from_drawing(street, "1 1 2 2"), Requirements {}, edit rng) is none
   expect find(Plan.from_drawing(square(2, districts: 1), "1 1\n1 1"), Requirements {}, edit rng)
     is none
-}
-
-fn total_border(plan: Plan) -> Int {
-  var sides = 0
-  for block, neighbors in plan.town.neighbors {
-    sides += neighbors.count(other => plan.districts[other] != plan.districts[block])
-  }
-
-  sides / 2
 }
 
 test "favoring compact shapes shortens the borders, and the maps keep changing" {

@@ -14,6 +14,16 @@ pub fn renumbered(districts: [District]) -> List<District> {
   districts.filter_map(district => order.find(district))
 }
 
+// How many sides of blocks lie between two districts.
+pub fn total_border(plan: Plan) -> Int {
+  var sides = 0
+  for block, neighbors in plan.town.neighbors {
+    sides += neighbors.count(other => plan.districts[other] != plan.districts[block])
+  }
+
+  sides / 2
+}
+
 // Tries every assignment of blocks to districts, and keeps those that pass the check.
 pub fn every_plan(town: Frozen<Town>) -> Set<List<District>> {
   var plans = Set<List<District>>()

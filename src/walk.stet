@@ -2,7 +2,7 @@
 // everything that decides where lines are drawn.
 import random { Rng }
 import ./plan { Plan }
-import ./redraw { Pair, Redraw }
+import ./redraw { Pair, Redraw, moves_only_within }
 import ./requirements { Requirements, keeps_whole }
 
 // While two districts are shown merged, the walk is still at the plan from before they merged.
@@ -21,6 +21,11 @@ pub type Walk {
   // No resident moves: every plan of the walk divides the very same town.
   claim every plan in @visited { identical(plan.town, @plan.town) }
   claim if @stage is :merged(found) { identical(found.plan.town, @plan.town) }
+
+  // Only the two districts that are shown merged are about to change.
+  claim if @stage is :merged(found) {
+    moves_only_within(found.pair, @plan.districts, found.plan.districts)
+  }
 
   // A required neighborhood is whole in every plan of the walk, and in the one that's coming.
   claim every plan in @visited { keeps_whole(plan, @requirements.kept_whole) }
@@ -42,6 +47,7 @@ pub fn Walk.advance(edit self) -> Bool {
   claim result == (old @stage is :merged(_))
   claim identical(@plan, if old @stage is :merged(found) { found.plan } else { old @plan })
   claim identical(@visited, if result { old @visited + [@plan] } else { old @visited })
+  claim if old @stage is :merged(found) { @stage is :split(pair) and pair == found.pair }
 
   match @stage {
     :settled => if redraw.find(@plan, @requirements, edit @rng) is some(found) {
