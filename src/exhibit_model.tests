@@ -2,7 +2,7 @@
 // takes its lines from a Walk of its own, and is never given any votes.
 import ./larkhaven
 import ./plan { District, Plan }
-import ./requirements { Neighborhood, Requirements }
+import ./requirements { Requirements }
 import ./screen_reader { Districts }
 import ./town { BlockId }
 import ./walk { Walk }
@@ -85,7 +85,20 @@ pub fn Model.earlier_samples(self) -> List<Sample> {
   by_title.values().filter_map(samples => copy samples.sorted_by(sample => sample.maps.size).last())
 }
 
-pub fn Model.kept_whole(self) -> Neighborhood? { @walk.requirements.kept_whole }
+fn Model.start_name(self) -> Str { ["Wards", "Strips", "Bands"][@choices.count("s") % 3] }
+
+// The words by which the screen says what the visitor has chosen.
+pub fn Model.captions(self) -> List<Text> {
+  var captions: List<Text> = [
+    "favor compact: {if @walk.requirements.favors_compact { "on" } else { "off" }} ",
+    "keep whole: {@walk.requirements.kept_whole?.name else "none"} ",
+    "start: {@start_name()}\n",
+  ]
+
+  if @showing is :start { captions.push("This is the starting map, {@start_name()}.") }
+  if @showing is :live and @is_paused { captions.push("Paused.") }
+  captions
+}
 
 // While two districts are merged, this is the map from before.
 pub fn Model.shown_map(self) -> Districts {

@@ -1,7 +1,7 @@
 // Checks the rules as a visitor could, from what's on the screen and the town's published figures,
 // with its own sums for sizes and seats. A visitor misses the maps that go by in a race or behind
 // another page, so a model that knows no votes says which maps there have been.
-import ./election { Election, Votes }
+import ./election { Election, Party, Votes }
 import ./exhibit_model { Model, Sample }
 import ./kiosk { Kiosk }
 import ./larkhaven
@@ -25,6 +25,10 @@ fn results_of(election: Election, sample: Sample) -> List<Size> {
   sample.maps.map(map => amber_wins(election, map))
 }
 
+fn leader_for(amber_lead: Int) -> Party? {
+  if amber_lead > 0 { :amber } else if amber_lead < 0 { :teal } else { none }
+}
+
 table mark_for(amber_lead: Int) -> Char {
   0        => '='
   1..=19   => '•'
@@ -35,8 +39,10 @@ table mark_for(amber_lead: Int) -> Char {
 
 fn expect_true_marks(map: DrawnMap, election: Election) {
   for id, cells in map.blocks {
-    marks = cells.map(cell => cell.glyph).filter(glyph => glyph is not ' ' | '░')
-    expect marks == [mark_for(amber_lead(election, [id]))]
+    lead = amber_lead(election, [id])
+    marks = cells.filter(cell => cell.glyph is not ' ' | '░')
+    expect marks.map(cell => cell.glyph) == [mark_for(lead)]
+    expect marks[0].style.color == palette.bright(leader_for(lead))
   }
 }
 
@@ -47,7 +53,7 @@ fn expect_true_winners(screen: Screen, map: DrawnMap, election: Election) {
   expect screen.text.contains("Amber {amber} {seats}{teal} Teal")
 
   for district, lead in leads {
-    fill = palette.deep(if lead > 0 { :amber } else if lead < 0 { :teal } else { none })
+    fill = palette.deep(leader_for(lead))
     expect map.districts[district].all(
       id => map.blocks[id].all(cell => cell.style.background == fill)
     )
@@ -100,7 +106,7 @@ fn expect_true_table(screen: Screen, samples: [Sample], election: Election) {
 }
 
 fn expect_fair(screen: Screen, map: DrawnMap) {
-  expect map.districts.size == 7
+  expect map.districts.size == 7 and screen.text.contains("within 5% of equal population")
   expect map.districts.all(
     ids => 2850 <= ids.sum(id => Int(geography.blocks[id].residents)) <= 3150
   )
@@ -171,7 +177,7 @@ fn Visit.look(edit self) {
     return
   }
 
-  expect screen.text.contains("keep whole: {@model.kept_whole()?.name else "none"} ")
+  for caption in @model.captions() { expect screen.text.contains(caption) }
   if @model.showing is :samples {
     return expect_true_table(screen, [@model.sample] + @model.earlier_samples(), @election)
   }
@@ -186,6 +192,12 @@ fn Visit.look(edit self) {
     // Two districts have become one, and the rest are as they were.
     expect map.districts == merged and map.districts.size == 6
     expect map.districts.count(ids => @model.shown_map().has(ids)) == 5
+
+    // The merged pair isn't a district, so it's shown as won by nobody.
+    for ids in map.districts {
+      is_merged = not @model.shown_map().has(ids)
+      expect (map.blocks[ids[0]][0].style.background == palette.merged) == is_merged
+    }
   } else {
     expect map.districts == @model.shown_map()
     expect_fair(screen, map)
@@ -251,6 +263,17 @@ test "the lit bar follows the map away from the starting result, at every scale"
   visit.resize(each(windows))
   visit.watch(30)
   expect visit.results().any(won => won != 3)
+}
+
+test "a pause at any stage shows a whole map, and a choice during one begins a new sample" {
+  var visit = Visit(seed: 1)
+  visit.watch(each(3..6))
+  for key in " cn ".chars {
+    visit.press("{key}")
+    visit.watch(2)
+  }
+
+  expect visit.results().size == 2
 }
 
 test "the starting map is shown whole, with its own result, while the walk goes on" {
