@@ -20,7 +20,9 @@
 - A map is counted when its new border appears. Two merged districts are a moment of the animation and not a map, so a pause shows the whole map from before they merged.
 - Favoring compact shapes is a preference: each split takes the shortest of several new borders. It rules out no map.
 - One neighborhood at a time can be required to stay whole. Every starting map keeps all four whole.
-- Of the earlier samples, the largest is kept for each set of requirements, whichever map it started from. One that never left its starting map isn't kept. Nothing is saved after quitting.
+- Of the earlier samples, the largest is kept for each set of requirements, whichever map it started from, and the later of two that are as large. One that never left its starting map isn't kept. Nothing is saved after quitting.
 - The walk goes on while the starting map or the table of samples is shown, and while the window is too small.
-- A block whose vote is tied is marked `=`, and so is a tied district's seat. A tied district is gray.
+- A block's mark is large if a party leads there by 20 votes or more. A block whose vote is tied is marked `=`, and so is a tied district's seat. A tied district is gray.
 - The chart's scale steps up whenever the longest bar would outgrow it. A result that has come up always has a visible bar.
+- The lit bar is the result of the map on the screen. That's the starting map while it's shown, and the map from before while two districts are merged.
+- The table rounds each share to a whole percent, but shows `<1%` or `>99%` where that would make a result look as if it never came up, or always did.

@@ -28,16 +28,25 @@ The maps are drawn by *recombination*: a random tree joins the blocks of the mer
 - Every district is in one piece, and within 5% of an equal share of the residents.
 - A neighborhood that's required to stay whole is whole.
 
+That the search's maps pass these checks is only tested. So are the figure of 5%, and reading the town from its drawings.
+
 **Proved:**
-- Votes never influence the lines. Two exhibits that differ only in their votes draw the same maps, given the same keys and timer beats. No key or beat changes a vote.
+- Votes never influence the lines. Two exhibits that are set up alike, apart from their votes, draw the same maps from their first moment on, given the same keys and timer beats. The program sets one up with the town's own starting maps and neighborhoods, and with your seed or a random one.
+- An exhibit keeps the votes that it was given, and no resident moves during a walk.
 - A redraw moves blocks only between the two districts that merged.
 - The tally behind the chart counts each map of the current walk once, under its true result, and nothing else. The result that it marks is the starting map's.
-- A change of requirements begins a new walk and a new tally, which is labeled with those requirements. Putting a finished tally with the earlier ones never alters it, or displaces one that had other requirements.
+- A requirement stands until the visitor changes that very one. Changing one, or choosing a starting map, begins a new walk and a new tally, which is labeled with the walk's requirements. Pausing, or changing the pace or the page, leaves the walk and the tally as they were.
+- A finished tally is put with the earlier ones just as it was last charted, and is never altered. The largest under each set of requirements is never lost, unless it had only its starting map.
+
+The proofs are about the exhibit's state. They stop short of the view, which turns keys and time into events and draws the screen. They also don't rule out a panic, and say nothing of an event that ends in one. That's the one assumption that `stet prove` lists: that a step of the walk returns.
+
+The compiler also holds the code to two limits in package.stet: only main can fetch Larkhaven's votes, and only the view can send the exhibit an event.
 
 **Only tested:**
-- That the search finds a new border, that its maps pass the checks, and that it can reach every map of some small towns.
-- That favoring compact shapes shortens the borders, by about a fifth.
-- The keys, the timer and all that's drawn, including the word "sample". One test reads the districts and the chart back from the screen, and checks the rules from those.
+- That the search finds a new border, that it counts nothing when it finds none, and that it can reach every map of some small towns.
+- That favoring compact shapes shortens the borders, by about a fifth, and still shortens them when a neighborhood stays whole.
+- The keys, the timer and all that's drawn, including the word "sample". A simulated visitor presses keys, races and resizes the window, and after each step reads back the districts, the marks, the chart with its lit bar, or the table of samples. That covers all six scales of the map.
+- That the view gives the votes no way to sway the lines. Under four different elections, the visitor has to see the maps of a walk that was never given any votes.
 
 ## Where things are
 | In src/ | What it has |
@@ -48,3 +57,4 @@ The maps are drawn by *recombination*: a random tree joins the blocks of the mer
 | exhibit | The whole state, and what each event does to it |
 | view, *_view, palette | The screen and its keys |
 | larkhaven, larkhaven_votes | The town, its neighborhoods, its starting maps and its votes |
+| visitor.tests, with kiosk, screen_reader and exhibit_model | The simulated visitor, with what runs the view, reads its screen and says what it should show |
