@@ -80,6 +80,14 @@ test "n shades a neighborhood, and begins a chart that names it" {
   expect screen.contains("Any shape, Cider Lane whole") and screen.contains("of 1 map\n")
 }
 
+test "a seed gives the same maps after a choice, whether it's made early or late" {
+  key = each("c", "n", "s")
+  var early = Kiosk(seed: 7), late = Kiosk(seed: 7)
+  late.wait(5)
+  expect early.press(key) == late.press(key)
+  expect early.wait(9) == late.wait(9)
+}
+
 test "t shows a row for every sample, even on the smallest screen" {
   var kiosk = Kiosk()
   expect kiosk.press("t").contains("None yet")
