@@ -27,9 +27,7 @@ pub type Event =
   | next_neighborhood
   | toggle_page(Page)
 
-spec fn Event.begins_again(self) -> Bool {
-  self is :next_start | :toggle_compact | :next_neighborhood
-}
+fn Event.begins_again(self) -> Bool { self is :next_start | :toggle_compact | :next_neighborhood }
 
 pub type Exhibit {
   starts: List<StartingMap>,
@@ -203,4 +201,30 @@ spec fn agree_apart_from_votes(one: Exhibit, other: Exhibit) -> Bool {
     and one.neighborhoods == other.neighborhoods
     and one.pace == other.pace
     and one.is_paused == other.is_paused
+}
+
+// A seed repeats its maps. However long a visitor takes, and whatever the pace, the pauses and the
+// pages, a choice begins the same walk as it would if the choices before it had been made at once.
+pub fn timing_changes_no_walk(
+  starts: List<StartingMap>,
+  neighborhoods: List<Neighborhood>,
+  votes: Election,
+  seed: Int,
+  earlier: [Event],
+  choice: Event,
+) -> ProofOnly<Bool> {
+  proved require choice.begins_again()
+
+  claim result
+
+  var watched = Exhibit.new(starts, neighborhoods, votes, seed)
+  var hurried = Exhibit.new(starts, neighborhoods, votes, seed)
+  for event in earlier {
+    watched.apply(event)
+    if event.begins_again() { hurried.apply(event) }
+  }
+
+  watched.apply(choice)
+  hurried.apply(choice)
+  proof_only(identical(watched.walk, hurried.walk))
 }
