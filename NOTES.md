@@ -18,6 +18,7 @@
 ## Other rules
 - The starting map counts as the first map of a sample. A map that's visited again is counted again, but a search that finds no new border counts nothing.
 - A map is counted when its new border appears. Two merged districts are a moment of the animation and not a map, so a pause shows the whole map from before they merged.
+- Each new sample makes its own random choices, so coming back to the same settings doesn't replay an earlier one.
 - Favoring compact shapes is a preference: each split takes the shortest of several new borders. It rules out no map.
 - One neighborhood at a time can be required to stay whole. Every starting map keeps all four whole.
 - Of the earlier samples, the largest is kept for each set of requirements, whichever map it started from, and the later of two that are as large. One that never left its starting map isn't kept. Nothing is saved after quitting.

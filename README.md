@@ -18,7 +18,7 @@ It needs a UTF-8 terminal of at least 80 by 24, and looks best with 256 colors. 
 | `t` | Shows this sample beside earlier ones, or goes back |
 | `q` | Quits |
 
-`c`, `n` and `s` each begin the chart again, from the starting map.
+`c`, `n` and `s` each begin the chart again, from the starting map. With `--seed`, pressing them in the same order gives the same series of maps, whenever you press them.
 
 The maps are drawn by *recombination*: a random tree joins the blocks of the merged districts, and is cut where both parts are fair-sized. Each map is close to the one before it, and some shapes come up more often than others. So a chart is only a sample, and doesn't give the odds over all possible maps.
 
@@ -32,6 +32,7 @@ That the search's maps pass these checks is only tested. So are the figure of 5%
 
 **Proved:**
 - Votes never influence the lines. Two exhibits that are set up alike, apart from their votes, draw the same maps from their first moment on, given the same keys and timer beats. The program sets one up with the town's own starting maps and neighborhoods, and with your seed or a random one.
+- A seed repeats its maps. The series that `c`, `n` or `s` begins doesn't depend on when those keys were pressed, or on the pace, the pauses or the pages.
 - An exhibit keeps the votes that it was given, and no resident moves during a walk.
 - A redraw moves blocks only between the two districts that merged.
 - The tally behind the chart counts each map of the current walk once, under its true result, and nothing else. The result that it marks is the starting map's.

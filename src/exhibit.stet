@@ -220,6 +220,8 @@ pub fn timing_changes_no_walk(
   var watched = Exhibit.new(starts, neighborhoods, votes, seed)
   var hurried = Exhibit.new(starts, neighborhoods, votes, seed)
   for event in earlier {
+    invariant agree_apart_from_time(watched, hurried)
+
     watched.apply(event)
     if event.begins_again() { hurried.apply(event) }
   }
@@ -227,4 +229,12 @@ pub fn timing_changes_no_walk(
   watched.apply(choice)
   hurried.apply(choice)
   proof_only(identical(watched.walk, hurried.walk))
+}
+
+spec fn agree_apart_from_time(one: Exhibit, other: Exhibit) -> Bool {
+  one.walk.seed == other.walk.seed
+    and one.walk.requirements == other.walk.requirements
+    and identical(one.starts, other.starts)
+    and one.chosen == other.chosen
+    and one.neighborhoods == other.neighborhoods
 }

@@ -69,6 +69,17 @@ test "favoring compact shapes begins the chart again from the starting map" {
   expect after([:toggle_compact, :next_start]).tally.requirements.favors_compact
 }
 
+test "coming back to the same choices draws new maps, and doesn't replay an earlier sample" {
+  var state = after([:faster, :faster]), maps = Set<List<Size>>()
+  for _ in 0..4 {
+    state.apply(:beat)
+    maps.add(state.walk.plan.districts)
+    for _ in 0..2 { state.apply(:toggle_compact) }
+  }
+
+  expect maps.size == 4
+}
+
 fn borders_in_a_race(take state: Exhibit) -> Int {
   var total = 0
   for _ in 0..10 {

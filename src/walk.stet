@@ -14,6 +14,8 @@ pub type Walk {
   pub readonly stage: Stage = :settled,
   // Every plan that this walk has been at, in order.
   pub readonly visited: ProofOnly<List<Plan>>,
+  // What `rng` began from.
+  pub readonly seed: i128,
   rng: Rng,
 }
   claim @visited.size > 0 and identical(@visited[@visited.size - 1], @plan)
@@ -34,12 +36,14 @@ pub type Walk {
 pub fn Walk.new(take start: Plan, requirements: Requirements, seed: i128) -> Walk {
   require requirements.allow(start)
 
-  Walk { requirements, plan: start, visited: proof_only([start]), rng: random.new(seed) }
+  Walk { requirements, plan: start, visited: proof_only([start]), seed, rng: random.new(seed) }
 }
 
-// Begins another walk, which makes its own random choices.
+// Begins another walk, which makes its own random choices. They follow from this walk's seed, and
+// not from how far it has got, since that depends on when a key was pressed.
 pub fn Walk.restart(edit self, take start: Plan, requirements: Requirements) {
-  self = Walk.new(start, requirements, @rng.next())
+  var seeds = random.new(@seed)
+  self = Walk.new(start, requirements, seeds.next())
 }
 
 // Moves on by one stage, and returns whether that arrived at the next plan.
