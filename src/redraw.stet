@@ -44,8 +44,9 @@ pub fn find(plan: Plan, requirements: Requirements, edit rng: Rng) -> Redraw? {
 }
 
 pub spec fn moves_only_within(pair: Pair, before: [District], after: [District]) -> Bool {
+  merged = [pair.first, pair.second]
   after.size == before.size and every id in 0..before.size {
-    after[id] == before[id] or (pair.has(before[id]) and pair.has(after[id]))
+    after[id] == before[id] or (merged.has(before[id]) and merged.has(after[id]))
   }
 }
 
