@@ -37,15 +37,15 @@ That the search's maps pass these checks is only tested. So are the figure of 5%
 - A redraw moves blocks only between the two districts that merged.
 - The tally behind the chart counts each map of the current walk once, under its true result, and nothing else. The result that it marks is the starting map's.
 - A requirement stands until the visitor changes that very one. Changing one, or choosing a starting map, begins a new walk and a new tally, which is labeled with the walk's requirements. Pausing, or changing the pace or the page, leaves the walk and the tally as they were.
-- A finished tally is put with the earlier ones just as it was last charted, and is never altered. The largest under each set of requirements is never lost, unless it had only its starting map.
+- An earlier tally that's kept is just as it was last charted, and is never altered. The largest under each set of requirements is never lost, unless it had only its starting map.
 
-The proofs are about the exhibit's state. They stop short of the view, which turns keys and time into events and draws the screen. They also don't rule out a panic, and say nothing of an event that ends in one. That's the one assumption that `stet prove` lists: that a step of the walk returns.
+The proofs are about the exhibit's state. They stop short of the view, which turns keys and time into events and draws the screen. They also don't rule out a panic, and say nothing of an event that ends in one. So `stet prove` lists the assumption that a step of the walk returns. If one ever panicked, the screen would say so, and the map would stand still until `c`, `n` or `s` was pressed.
 
 The compiler also holds the code to two limits in package.stet: only main can fetch Larkhaven's votes, and only the view can send the exhibit an event.
 
 **Only tested:**
 - That the search finds a new border, that it counts nothing when it finds none, and that it can reach every map of some small towns.
-- That favoring compact shapes shortens the borders, by about a fifth, and still shortens them when a neighborhood stays whole.
+- That favoring compact shapes shortens the borders, by about a sixth, and still shortens them when a neighborhood stays whole.
 - The keys, the timer and all that's drawn, including the word "sample". A simulated visitor presses keys, races and resizes the window, and after each step reads back the districts, the marks, the chart with its lit bar, or the table of samples. That covers all six scales of the map.
 - That the view gives the votes no way to sway the lines. Under four different elections, the visitor has to see the maps of a walk that was never given any votes.
 
