@@ -23,6 +23,16 @@ test "s goes through the starting maps" {
   expect kiosk.press("ss") == first
 }
 
+test "the letter keys work with Caps Lock on" {
+  var capitals = Kiosk(seed: 7), small = Kiosk(seed: 7)
+  screen = capitals.press(" CNSV")
+  expect screen == small.press(" cnsv")
+  expect screen.contains("This is the starting map, Strips.")
+  expect screen.contains("Amber 4 ● ● ● ● ▲ ▲ ▲ 3 Teal")
+  expect screen.contains("in a sample of 1 map\n") and screen.contains("Compact, Old Town whole")
+  expect capitals.press("T").contains("Samples side by side.")
+}
+
 test "the map changes by itself, except during a pause" {
   var kiosk = Kiosk()
   expect kiosk.screen() != kiosk.wait(3)
