@@ -28,6 +28,8 @@ pub fn Kiosk.frame(edit self) -> Frame {
 
 pub fn Kiosk.screen(edit self) -> Text { @frame().text() }
 
+pub fn Kiosk.has_quit(self) -> Bool { @session.has_quit() }
+
 // These three take effect in the next frame.
 pub fn Kiosk.send_keys(edit self, keys: Str) { @session.send_keys(keys) }
 pub fn Kiosk.resize(edit self, size: (Int, Int)) { @session.resize(size) }

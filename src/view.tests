@@ -33,6 +33,17 @@ test "the letter keys work with Caps Lock on" {
   expect capitals.press("T").contains("Samples side by side.")
 }
 
+// This tries the whole alphabet, so that it covers any key that's added later.
+test "every capital does just what its small letter does" {
+  letter = "{each("abcdefghijklmnopqrstuvwxyz".char_list())}"
+  var capitals = Kiosk(), small = Kiosk()
+  expect capitals.wait(2) == small.wait(2)
+  for _ in 0..2 {
+    expect capitals.press(letter.upper_ascii()) == small.press(letter)
+    expect capitals.has_quit() == small.has_quit()
+  }
+}
+
 test "the map changes by itself, except during a pause" {
   var kiosk = Kiosk()
   expect kiosk.screen() != kiosk.wait(3)
