@@ -5,7 +5,7 @@
 - **Does pausing begin the chart again?** The brief's sentence can be read that way. Here it doesn't, since a pause changes no requirement.
 - **What is the population tolerance?** The brief gives no number. Here it's 5% either side of an equal share of the residents.
 - **Who wins a tied district?** Here nobody does, so it counts for neither side.
-- **Will it run unattended?** Here any visitor can quit, which loses the samples, or leave it paused for good, and with Caps Lock on the letter keys do nothing. It could instead ignore `q`, resume when idle and take capitals.
+- **Will it run unattended?** Here any visitor can quit, which loses the samples, or leave it paused for good. It could instead ignore `q` and resume when idle.
 - **Should the screen explain a tie?** Three of Larkhaven's blocks are tied and marked `=`, which the legend has no room for at 80 columns. Explaining it would take a shorter legend or another row.
 - **Will the terminal have 256 colors?** Here it's assumed. With 16, as on the Linux console, marks can be bright yellow on yellow or bright cyan on cyan. That would call for a second palette.
 - **Can one sample race for over a week?** At 80 columns, the chart's caption loses the end of the word "maps" at 100 million maps (9 days), and the table cuts the count short at a billion (87 days). A slightly wider window shows both whole.

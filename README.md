@@ -18,7 +18,7 @@ It needs a UTF-8 terminal of at least 80 by 24, and looks best with 256 colors. 
 | `t` | Shows this sample beside earlier ones, or goes back |
 | `q` | Quits |
 
-`c`, `n` and `s` each begin the chart again, from the starting map. With `--seed`, pressing them in the same order gives the same series of maps, whenever you press them.
+A capital does just what its small letter does. `c`, `n` and `s` each begin the chart again, from the starting map. With `--seed`, pressing them in the same order gives the same series of maps, whenever you press them.
 
 The maps are drawn by *recombination*: a random tree joins the blocks of the merged districts, and is cut where both parts are fair-sized. Each map is close to the one before it, and some shapes come up more often than others. So a chart is only a sample, and doesn't give the odds over all possible maps.
 

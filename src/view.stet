@@ -35,10 +35,15 @@ pub fn show(edit state: Exhibit) {
 
   if not state.is_paused and ui.every("beat", state.pace.beat) { state.apply(:beat) }
   for (key, event) in keys {
-    if ui.is_pressed(:char(key)) { state.apply(event) }
+    if is_typed(key) { state.apply(event) }
   }
 
-  if ui.is_pressed(:char('q')) { ui.quit() }
+  if is_typed('q') { ui.quit() }
+}
+
+// A capital counts as its small letter, since a visitor may have left Caps Lock on.
+fn is_typed(key: Char) -> Bool {
+  ui.is_pressed(:char(key)) or ui.is_pressed(:char(key.upper_ascii()))
 }
 
 fn layout(state: Exhibit, columns: Size, rows: Size) {
