@@ -5,6 +5,7 @@ import unix { FakeTerminal }
 import extra/tui
 import ./exhibit_model { Model }
 import ./screen_reader { Screen }
+import ./xterm
 
 with Env = FakeEnv.new(),
   Log = FakeLog.new(),
@@ -54,6 +55,14 @@ test "a seed repeats a series of maps" {
   expect output_with_seed("7") != output_with_seed("8")
 }
 
+// Returns what the terminal showed just before the program ended.
+fn last_screen(columns: tui.Dimension = 80, rows: tui.Dimension = 24) -> Screen {
+  // The picture is cleared when the program leaves the alternate screen.
+  var pane = tui.Pane.new(columns, rows, 0)
+  _ = pane.push(Stdout.out.cut_bytes("\x1b[?1049l").0)
+  Screen(pane.frame(0))
+}
+
 test "what reaches a resized terminal is the map that the seed alone leads to" {
   run_as_written()
   Env.arguments = ["--seed", "7"]
@@ -61,14 +70,47 @@ test "what reaches a resized terminal is the map that the seed alone leads to" {
   Stdin.after(3s, "q")
   expect main() == 0
 
-  // The picture is cleared when the program leaves the alternate screen.
-  var pane = tui.Pane.new(145, 33, 0), model = Model(seed: 7)
-  _ = pane.push(Stdout.out.cut_bytes("\x1b[?1049l").0)
+  var model = Model(seed: 7)
   for _ in 0..8 { model.beat() }
 
-  screen = Screen(pane.frame(0))
+  screen = last_screen(145, 33)
   map = screen.map_of(larkhaven.geography())
   expect map.districts == model.shown_map() and map.blocks[0].size == 10
   expect screen.chart().sum(row => row.count) == 4
   expect screen.text.contains("● Amber 7,944  ▲ Teal 7,762")
+}
+
+// Runs the program on a terminal that has 16 colors, and returns the screen some time after `keys`.
+fn in_sixteen_colors(keys: Str, time: Duration) -> Screen {
+  run_as_written()
+  Env.vars["TERM"] = "xterm"
+  Env.arguments = ["--seed", "7"]
+  Stdin.after(10ms, keys)
+  Stdin.after(time, "q")
+  expect main() == 0
+  last_screen()
+}
+
+test "with 16 colors, all but the water can be read" {
+  (keys, time, sign) = each(
+    ("", 100ms, "start: Wards"),
+    ("", 500ms, "districts merge"),
+    ("", 800ms, "a new border"),
+    ("n", 100ms, "░"),
+    ("++", 500ms, "of 61 maps"),
+    ("t", 100ms, "side by side"),
+  )
+  screen = in_sixteen_colors(keys, time)
+  expect screen.text.contains(sign)
+  expect xterm.hard_to_read(screen) == []
+}
+
+test "with 16 colors, the lit bar stands out and no bar is red" {
+  bars = in_sixteen_colors("++", 500ms).chart().filter(row => row.count > 0)
+  lit = bars.first_where(row => row.is_bold) else panic("no bar is lit")
+  expect bars.size > 1
+  for row in bars {
+    expect (row.bar.color == lit.bar.color) == row.is_bold
+    expect row.bar.color is some(color) and xterm.number_of(color) is not 1 | 9
+  }
 }

@@ -17,6 +17,8 @@ pub fn Screen.new(frame: Frame) -> Screen {
   Screen { text: frame.text(), rows }
 }
 
+pub fn Screen.cells(self) -> List<Cell> { @rows.flat_map(row => row) }
+
 fn Cell.is_line(self) -> Bool { @glyph is '─'..='╿' }
 
 // The chart's axis is upright, so any other line is the map's.
