@@ -111,6 +111,6 @@ test "with 16 colors, the lit bar stands out and no bar is red" {
   expect bars.size > 1
   for row in bars {
     expect (row.bar.color == lit.bar.color) == row.is_bold
-    expect row.bar.color is some(color) and xterm.number_of(color) is not 1 | 9
+    expect row.bar.color is some(color) and not xterm.is_red(color)
   }
 }

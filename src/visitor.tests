@@ -1,6 +1,7 @@
 // Checks the rules as a visitor could, from what's on the screen and the town's published figures,
 // with its own sums for sizes and seats. A visitor misses the maps that go by in a race or behind
 // another page, so a model that knows no votes says which maps there have been.
+import colors { ColorSupport }
 import ./election { Election, Party, Votes }
 import ./exhibit_model { Model, Sample }
 import ./kiosk { Kiosk }
@@ -9,6 +10,7 @@ import ./larkhaven_votes
 import ./palette
 import ./screen_reader { Districts, DrawnMap, Screen }
 import ./town { BlockId }
+import ./xterm
 
 const geography = larkhaven.geography()
 const neighborhoods = larkhaven.neighborhoods()
@@ -120,6 +122,26 @@ fn expect_fair(screen: Screen, map: DrawnMap) {
   }
 }
 
+// What differs in meaning has to differ in color on the terminal too, whichever colors those are.
+fn expect_telling_colors(seen: Screen, whole_map: Districts, election: Election) {
+  map = seen.map_of(geography)
+  fills = map.districts.map(ids => {
+    // This is who wins, or none for two districts that have merged.
+    meaning: Int? = if whole_map.has(ids) { amber_lead(election, ids).sign() } else { none }
+    (meaning, map.blocks[ids[0]][0].style.background)
+  })
+
+  for (meaning, fill) in fills {
+    expect fills.all(other => (other.0 == meaning) == (other.1 == fill))
+  }
+
+  bars = seen.chart().filter(row => row.count > 0)
+  for row in bars {
+    expect row.bar.color is some(color) and not xterm.is_red(color)
+    expect bars.all(other => (other.is_bold == row.is_bold) == (other.bar.color == row.bar.color))
+  }
+}
+
 // The smallest window for each scale of the map.
 const windows = [(80, 24), (97, 24), (121, 33), (145, 33), (193, 42), (241, 51)]
 
@@ -136,10 +158,26 @@ test "the map can be read at every scale" {
   expect_fair(screen, map)
 }
 
-type Visit { kiosk: Kiosk, model: Model, election: Election, is_window_too_small: Bool = false }
+type Visit {
+  kiosk: Kiosk,
+  model: Model,
+  election: Election,
+  support: ColorSupport,
+  is_window_too_small: Bool = false,
+}
 
-fn Visit.new(seed: Int, election: Election = larkhaven_votes.votes()) -> Visit {
-  var visit = Visit { kiosk: Kiosk(seed: seed, election: election), model: Model(seed), election }
+fn Visit.new(
+  seed: Int,
+  election: Election = larkhaven_votes.votes(),
+  support: ColorSupport = :ansi256,
+) -> Visit {
+  var visit = Visit {
+    kiosk: Kiosk(seed: seed, election: election),
+    model: Model(seed),
+    election,
+    support,
+  }
+
   visit.look()
   visit
 }
@@ -171,7 +209,9 @@ fn Visit.results(self) -> List<Size> { results_of(@election, @model.sample) }
 
 // Checks all that's on the screen. This follows every key, beat and change of size.
 fn Visit.look(edit self) {
-  screen = Screen(@kiosk.frame())
+  frame = @kiosk.frame()
+  (screen, seen) = (Screen(frame), xterm.shown(frame, @support))
+  expect xterm.hard_to_read(seen) == []
   if @is_window_too_small {
     expect screen.text.contains("at least 80 by 24")
     return
@@ -184,6 +224,8 @@ fn Visit.look(edit self) {
 
   expect screen.text.contains(" {@model.sample.title}\n")
   expect_true_chart(screen, @results(), amber_wins(@election, @model.shown_map()))
+
+  expect_telling_colors(seen, @model.shown_map(), @election)
 
   map = screen.map_of(geography)
   expect_true_marks(map, @election)
@@ -239,10 +281,11 @@ type Actions = List<Action> where it.size <= 12
 test "every map on the screen is fair, and the chart counts just those" (
   seed: u32,
   voting: Voting,
+  has_few_colors: Bool,
   actions: Actions,
 ) {
   set_time_limit(120s)
-  var visit = Visit(seed, voting.election())
+  var visit = Visit(seed, voting.election(), if has_few_colors { :ansi16 } else { :ansi256 })
   for action in actions {
     match action {
       :glance => {}
@@ -263,6 +306,15 @@ test "the lit bar follows the map away from the starting result, at every scale"
   visit.resize(each(windows))
   visit.watch(30)
   expect visit.results().any(won => won != 3)
+}
+
+test "every mark and the shading can be read on every kind of district, with 16 colors or 256" {
+  var visit =
+    Visit(seed: 1, election: each(Voting.all).election(), support: each(:ansi16, :ansi256))
+  visit.press("n")
+  visit.watch(15)
+  visit.press("nt")
+  visit.resize((79, 24))
 }
 
 test "a pause at any stage shows a whole map, and a choice during one begins a new sample" {

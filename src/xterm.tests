@@ -1,7 +1,15 @@
 // What a visitor sees in xterm's default colors, and whether it can be read.
-import colors
-import extra/tui { Color }
+import colors { ColorSupport }
+import extra/tui { Color, Frame }
 import ./screen_reader { Screen }
+
+// Returns what a terminal shows for a frame, once each color is rounded to one that it has.
+pub fn shown(frame: Frame, support: ColorSupport) -> Screen {
+  var display = tui.Display.new(tui.Modes { palette: support })
+  var pane = tui.Pane.new(frame.columns, frame.rows, 0)
+  _ = pane.push(display.draw(frame))
+  Screen(pane.frame(0))
+}
 
 const first_sixteen = [
   0x000000, 0xcd0000, 0x00cd00, 0xcdcd00, 0x0000ee, 0xcd00cd, 0x00cdcd, 0xe5e5e5,
@@ -21,11 +29,24 @@ pub table number_of(color: Color) -> Int {
   else              => panic("{color} isn't an indexed color")
 }
 
-// Returns the red, green and blue of a color, from 0 to 255.
+const cube_levels = [0, 95, 135, 175, 215, 255]
+
+// Returns the red, green and blue of a color, from 0 to 255. The colors from 16 to 231 are a cube,
+// with six levels of each, and those above it are grays.
 pub fn channels(color: Color) -> [Int; 3] {
-  rgb = first_sixteen[number_of(color)]
-  [rgb >> 16, (rgb >> 8) & 255, rgb & 255]
+  number = number_of(color)
+  if number < 16 {
+    rgb = first_sixteen[number]
+    [rgb >> 16, (rgb >> 8) & 255, rgb & 255]
+  } else if number < 232 {
+    at = number - 16
+    [cube_levels[at / 36], cube_levels[at / 6 % 6], cube_levels[at % 6]]
+  } else {
+    [8 + 10 * (number - 232); 3]
+  }
 }
+
+pub fn is_red(color: Color) -> Bool { channels(color) is [1..=255, 0, 0] }
 
 // These two are the formulas of WCAG.
 fn luminance(color: Color) -> F64 {
