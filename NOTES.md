@@ -7,7 +7,6 @@
 - **Who wins a tied district?** Here nobody does, so it counts for neither side.
 - **Will it run unattended?** Here any visitor can quit, which loses the samples, or leave it paused for good. It could instead ignore `q` and resume when idle.
 - **Should the screen explain a tie?** Three of Larkhaven's blocks are tied and marked `=`, which the legend has no room for at 80 columns. Explaining it would take a shorter legend or another row.
-- **Will the terminal have 256 colors?** Here it's assumed. With 16, as on the Linux console, marks can be bright yellow on yellow or bright cyan on cyan. That would call for a second palette.
 - **Can one sample race for over a week?** At 80 columns, the chart's caption loses the end of the word "maps" at 100 million maps (9 days), and the table cuts the count short at a billion (87 days). A slightly wider window shows both whole.
 
 ## Rules that must always hold
@@ -18,6 +17,7 @@
 5. A neighborhood that I've required to stay whole is whole in every map that I'm shown or that's counted.
 6. The chart counts each map visited once, under its true result, and never mixes maps drawn under different requirements.
 7. A tally is only ever described as a sample.
+8. I can read every mark, with 16 colors or with 256. All that's drawn, apart from the water, has a contrast of at least 3 to 1 with its background, by the WCAG formula and xterm's default colors.
 
 ## Other rules
 - The starting map counts as the first map of a sample. A map that's visited again is counted again, but a search that finds no new border counts nothing.
@@ -28,6 +28,7 @@
 - Of the earlier samples, the largest is kept for each set of requirements, whichever map it started from, and the later of two that are as large. One that never left its starting map isn't kept. Nothing is saved after quitting.
 - The walk goes on while the starting map or the table of samples is shown, and while the window is too small.
 - A block's mark is large if a party leads there by 20 votes or more. A block whose vote is tied is marked `=`, and so is a tied district's seat. A tied district is gray.
+- With 16 colors, Amber's districts are yellow, Teal's are cyan, a tied one is light gray, and two that have merged are magenta. The marks and the shading on them are black, so only a mark's shape shows who leads. The lit bar is yellow, and the others are gray.
 - The chart's scale steps up whenever the longest bar would outgrow it. A result that has come up always has a visible bar.
 - The lit bar is the result of the map on the screen. That's the starting map while it's shown, and the map from before while two districts are merged.
 - The table rounds each share to a whole percent, but shows `<1%` or `>99%` where that would make a result look as if it never came up, or always did.

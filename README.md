@@ -5,7 +5,7 @@ A full-screen terminal exhibit. Two neighboring districts of Larkhaven, an inven
     tmp/main
     tmp/main --seed 7    # draws the same series of maps each time
 
-It needs a UTF-8 terminal of at least 80 by 24, and looks best with 256 colors. It grows to fit a larger one.
+It needs a UTF-8 terminal of at least 80 by 24, and looks best with 256 colors, though it has a second palette for 16. It grows to fit a larger one.
 
 | Key | What it does |
 |-|-|
@@ -47,6 +47,7 @@ The compiler also holds the code to two limits in package.stet: only main can fe
 - That the search finds a new border, that it counts nothing when it finds none, and that it can reach every map of some small towns.
 - That favoring compact shapes shortens the borders, by about a sixth, and still shortens them when a neighborhood stays whole.
 - The keys, the timer and all that's drawn, including the word "sample". A simulated visitor presses keys, races and resizes the window, and after each step reads back the districts, the marks, the chart with its lit bar, or the table of samples. That covers all six scales of the map.
+- That all but the water has a contrast of at least 3 to 1, in xterm's default 16 or 256 colors. The visitor checks that after each step too.
 - That the view gives the votes no way to sway the lines. Under four different elections, the visitor has to see the maps of a walk that was never given any votes.
 
 ## Where things are
@@ -58,4 +59,4 @@ The compiler also holds the code to two limits in package.stet: only main can fe
 | exhibit | The whole state, and what each event does to it |
 | view, *_view, palette | The screen and its keys |
 | larkhaven, larkhaven_votes | The town, its neighborhoods, its starting maps and its votes |
-| visitor.tests, with kiosk, screen_reader and exhibit_model | The simulated visitor, with what runs the view, reads its screen and says what it should show |
+| visitor.tests, with kiosk, xterm, screen_reader and exhibit_model | The simulated visitor, with what runs the view, measures its colors, reads its screen and says what it should show |

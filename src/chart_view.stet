@@ -1,16 +1,16 @@
 // Draws a tally as a bar for each result, with the starting map's result marked.
 import extra/term_ui as ui
 import extra/tui { Frame }
-import ./palette
+import ./palette { Palette }
 import ./tally { Tally }
 
 // `current_seats` is the result of the map on the screen, whose bar is lit.
-pub fn show(tally: Tally, current_seats: Size) {
+pub fn show(tally: Tally, current_seats: Size, colors: Palette) {
   maps = tally.map_count()
   ui.label("Districts won by Amber", style: palette.bold_ink(palette.text))
   ui.label("in a sample of {maps.with_commas()} {if maps == 1 { "map" } else { "maps" }}")
   ui.label(tally.requirements.title(), style: palette.ink(palette.requirement))
-  ui.canvas((edit frame) => draw_bars(edit frame, tally, current_seats))
+  ui.canvas((edit frame) => draw_bars(edit frame, tally, current_seats, colors))
   ui.text(
     "Only a sample, so not the odds over all possible maps.",
     style: palette.ink(palette.muted),
@@ -21,7 +21,7 @@ const start_marker = "start ▶"
 const seats_column = 7
 const bar_column = 9
 
-fn draw_bars(edit frame: Frame, tally: Tally, current_seats: Size) {
+fn draw_bars(edit frame: Frame, tally: Tally, current_seats: Size, colors: Palette) {
   full_count = full_scale(tally.counts.max() else 0)
   full_width = max(frame.columns - bar_column - 1 - full_count.with_commas().size, 0)
   pitch = max(frame.rows / tally.counts.size, 1)
@@ -35,7 +35,7 @@ fn draw_bars(edit frame: Frame, tally: Tally, current_seats: Size) {
     middle = top + (thickness - 1) / 2
     is_current = seats == current_seats
     bar = bar_of(count, full_count, full_width)
-    bar_color = if is_current { palette.bright(:amber) } else { palette.bar }
+    bar_color = if is_current { palette.bright(:amber) } else { colors.unlit_bar }
     for row in top..top + thickness { frame.put(bar_column, row, bar, palette.ink(bar_color)) }
 
     label = if is_current { palette.bold_ink(palette.text) } else { palette.ink(palette.muted) }

@@ -4,7 +4,7 @@ test "bars are in proportion to their counts, and the start is marked" {
   var tally = Tally.new(Requirements {}, 3, start_seats: 1), frame = Frame.new((22, 4))
   for _ in 0..10 { tally.add(2) }
   for _ in 0..3 { tally.add(3) }
-  draw_bars(edit frame, tally, current_seats: 2)
+  draw_bars(edit frame, tally, current_seats: 2, colors: :full)
   expect frame.text().trim_end().lines()
     == ["       0│", "start ▶1│█ 1", "       2│██████████ 10", "       3│███ 3"]
 }

@@ -5,25 +5,29 @@ import ./election { Election }
 import ./exhibit { Exhibit }
 import ./larkhaven
 import ./larkhaven_votes
+import ./palette { Palette }
 import ./view
 
-pub type Kiosk { state: Exhibit, session: ui.Session }
+pub type Kiosk { state: Exhibit, colors: Palette, session: ui.Session }
 
 pub fn Kiosk.new(
   columns: Int = 80,
   rows: Int = 24,
   seed: Int = 1,
   election: Election = larkhaven_votes.votes(),
+  colors: Palette = :full,
 ) -> Kiosk {
   Kiosk {
     state: Exhibit.new(larkhaven.starting_maps(), larkhaven.neighborhoods(), election, seed),
+    colors,
     session: ui.Session.new((columns, rows)),
   }
 }
 
 pub fn Kiosk.frame(edit self) -> Frame {
+  colors = @colors
   edit state = @state
-  @session.render((edit provider) => with ui.View = edit provider { view.show(edit state) })
+  @session.render((edit provider) => with ui.View = edit provider { view.show(edit state, colors) })
 }
 
 pub fn Kiosk.screen(edit self) -> Text { @frame().text() }

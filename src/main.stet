@@ -9,6 +9,7 @@ import extra/term_ui as ui
 import ./exhibit { Exhibit }
 import ./larkhaven
 import ./larkhaven_votes
+import ./palette { Palette }
 import ./view
 
 // Redraws the districts of an invented town, and tallies how the same votes turn out.
@@ -24,10 +25,11 @@ const time_to_stop = 5s
 // Takes over the terminal, runs the view until it ends, and then puts the terminal back.
 fn run_on_screen(edit state: Exhibit) -> ui.Ending {
   (ending, received) = terminal.full_screen(time_to_stop, screen => with ScreenIo = screen.io() {
+    colors = Palette.for_terminal(ScreenIo.palette())
     ui.run(
       edit state,
       ui.Options { uses_mouse: false },
-      (edit draft, edit provider) => with ui.View = edit provider { view.show(edit draft) },
+      (edit draft, edit provider) => with ui.View = edit provider { view.show(edit draft, colors) },
     )
   })
 

@@ -114,3 +114,19 @@ test "with 16 colors, the lit bar stands out and no bar is red" {
     expect row.bar.color is some(color) and not xterm.is_red(color)
   }
 }
+
+test "256 colors or more get the full palette, and NO_COLOR gets none" {
+  run_as_written()
+  (name, value, fill): (Text, Text, tui.Color) = each(
+    ("TERM", "xterm-256color", :numbered(23)),
+    ("COLORTERM", "truecolor", :numbered(23)),
+    ("NO_COLOR", "1", :usual),
+  )
+  Env.vars["TERM"] = "xterm"
+  Env.vars[name] = value
+  Stdin.after(100ms, "q")
+  expect main() == 0
+
+  // The first block of Wards is in a district that Teal wins.
+  expect last_screen().map_of(larkhaven.geography()).blocks[0][0].style.background == fill
+}

@@ -2,7 +2,7 @@
 // blocks around it, which is where borders go.
 import extra/tui { Color, Frame, Style }
 import ./election { Election, Party, Votes }
-import ./palette
+import ./palette { Palette }
 import ./plan { District, Plan }
 import ./requirements { Requirements }
 import ./town { BlockId, Town }
@@ -86,6 +86,7 @@ pub data Scene {
   stage: Stage,
   election: read Election,
   requirements: read Requirements,
+  colors: Palette,
 }
 
 // Returns none for water. Two districts that have merged count as the first of them.
@@ -102,8 +103,8 @@ fn Scene.is_fresh_border(self, a: BlockId?, b: BlockId?) -> Bool {
 
 // Returns the color of each district, which shows who wins it.
 fn Scene.fills(self) -> List<Color> {
-  var fills = @election.winners(@plan).map(winner => palette.deep(winner))
-  if @stage is :merged(found) { fills[found.pair.first] = palette.merged }
+  var fills = @election.winners(@plan).map(winner => @colors.fill(winner))
+  if @stage is :merged(found) { fills[found.pair.first] = @colors.merged }
   fills
 }
 
@@ -118,7 +119,7 @@ pub fn draw(edit frame: Frame, scene: Scene, scale: Scale) {
         frame.put(column, row, line, style)
       } else if quarters.top_left is some(block) and scene.region_of(block) is some(region) {
         (glyph, color) = if scale.is_center(column, row) {
-          mark(scene.election.in_block(block))
+          mark(scene.election.in_block(block), scene.colors)
         } else {
           ground(scene, quarters)
         }
@@ -134,7 +135,7 @@ pub fn draw(edit frame: Frame, scene: Scene, scale: Scale) {
 fn border_at(scene: Scene, quarters: Quarters) -> (Str, Style)? {
   line = try quarters.line((a, b) => scene.region_of(a) != scene.region_of(b))
   is_fresh = quarters.line((a, b) => scene.is_fresh_border(a, b)) is not none
-  (line, if is_fresh { palette.fresh_border } else { palette.ink(palette.border) })
+  (line, if is_fresh { scene.colors.fresh_border() } else { palette.ink(palette.border) })
 }
 
 // The neighborhood that has to stay whole is shaded.
@@ -145,15 +146,15 @@ fn ground(scene: Scene, quarters: Quarters) -> (Str, Color) {
     quarters.bottom_left,
     quarters.bottom_right,
   ].all(quarter => quarter is some(block) and scene.requirements.protects(block))
-  (if is_shaded { "░" } else { " " }, palette.requirement)
+  (if is_shaded { "░" } else { " " }, scene.colors.shading)
 }
 
 // A party that leads a block by this many votes gets a large mark there.
 const large_lead = 20
 
-fn mark(votes: Votes) -> (Str, Color) {
+fn mark(votes: Votes, colors: Palette) -> (Str, Color) {
   is_large = (votes.amber - votes.teal).abs() >= large_lead
-  (mark_glyph(votes.leader(), is_large), palette.bright(votes.leader()))
+  (mark_glyph(votes.leader(), is_large), colors.mark(votes.leader()))
 }
 
 // The parties differ in shape, for visitors who can't tell their colors apart.

@@ -11,7 +11,11 @@ fn drawn(stage: Stage, requirements: Requirements = Requirements {}) -> Frame {
   plan = stairs()
   amber_votes = [90, 90, 10, 55, 10, 45, 50, 50, 50]
   election = Election.new(amber_votes.map(amber => Votes { amber, teal: 100 - amber }))
-  draw(edit frame, Scene { plan, stage, election, requirements }, Scale { across: 3, down: 2 })
+  draw(
+    edit frame,
+    Scene { plan, stage, election, requirements, colors: :full },
+    Scale { across: 3, down: 2 },
+  )
   frame
 }
 
@@ -42,7 +46,7 @@ test "merged districts have no border between them, and their voters stay put" {
 
 test "only the border that was just drawn stands out" {
   rows = drawn(:split(Pair { first: 0, second: 1 })).runs()
-  fresh = rows.flat_map(runs => runs.filter(run => run.style == palette.fresh_border))
+  fresh = rows.flat_map(runs => runs.filter(run => run.style == Palette.full.fresh_border()))
   expect fresh.map(run => run.text) == ["┬", "│", "╭──╯", "│", "┴"]
 }
 
@@ -50,7 +54,8 @@ test "a district takes the color of its winner" {
   runs = drawn(:settled).runs().flat_map(row => row)
   backgrounds =
     ["•", "▴", "="].map(glyph => runs.first_where(run => run.text == glyph)?.style.background)
-  expect backgrounds == [palette.deep(:amber), palette.deep(:teal), palette.deep(none)]
+  expect backgrounds
+    == [Palette.full.fill(:amber), Palette.full.fill(:teal), Palette.full.fill(none)]
 }
 
 test "the neighborhood that has to stay whole is shaded" {

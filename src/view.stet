@@ -3,7 +3,7 @@ import extra/term_ui as ui
 import ./chart_view
 import ./exhibit { Event, Exhibit }
 import ./map_view { Scale, Scene }
-import ./palette
+import ./palette { Palette }
 import ./plan { Plan, tolerance_percent }
 import ./result_view
 import ./shelf_view
@@ -28,9 +28,9 @@ const keys: List<(Char, Event)> = [
 ]
 
 // This runs again after every key or timer, so it changes the state only inside a handler.
-pub fn show(edit state: Exhibit) {
+pub fn show(edit state: Exhibit, colors: Palette) {
   ui.column(height: :fill, style: palette.ink(palette.text), () => {
-    ui.with_size((columns, rows) => layout(state, columns, rows))
+    ui.with_size((columns, rows) => layout(state, colors, columns, rows))
   })
 
   if not state.is_paused and ui.every("beat", state.pace.beat) { state.apply(:beat) }
@@ -46,7 +46,7 @@ fn is_typed(key: Char) -> Bool {
   ui.is_pressed(:char(key)) or ui.is_pressed(:char(key.upper_ascii()))
 }
 
-fn layout(state: Exhibit, columns: Size, rows: Size) {
+fn layout(state: Exhibit, colors: Palette, columns: Size, rows: Size) {
   town = state.walk.plan.town
   side_columns = max(min_side_columns, columns / 3)
   scale = map_view.largest_scale(town, columns - side_columns, rows - other_rows)
@@ -56,8 +56,8 @@ fn layout(state: Exhibit, columns: Size, rows: Size) {
   centered(min(columns, map_columns + max_side_columns), () => {
     heading(state)
     ui.column(height: :fixed(map_rows), () => match state.page {
-      :live_map => map_page(state, state.walk.plan, state.visible_stage(), scale)
-      :starting_map => map_page(state, state.start().plan, :settled, scale)
+      :live_map => map_page(state, state.walk.plan, state.visible_stage(), scale, colors)
+      :starting_map => map_page(state, state.start().plan, :settled, scale, colors)
       :samples => shelf_view.show(state.tally, state.shelf)
     })
 
@@ -76,15 +76,22 @@ fn centered(width: Size, children: fn()) {
   ui.spacer()
 }
 
-fn map_page(state: Exhibit, plan: Plan, stage: Stage, scale: Scale) {
-  scene = Scene { plan, stage, election: state.election, requirements: state.walk.requirements }
+fn map_page(state: Exhibit, plan: Plan, stage: Stage, scale: Scale, colors: Palette) {
+  scene = Scene {
+    plan,
+    stage,
+    election: state.election,
+    requirements: state.walk.requirements,
+    colors,
+  }
+
   (width, _) = scale.map_size(plan.town)
   ui.row(height: :fill, gap: 1, () => {
     ui.canvas(width: :fixed(width), (edit frame) => map_view.draw(edit frame, scene, scale))
     ui.column(width: :fill, () => {
       result_view.show(state.election, plan)
       ui.label("")
-      chart_view.show(state.tally, state.election.amber_seats(plan))
+      chart_view.show(state.tally, state.election.amber_seats(plan), colors)
     })
   })
 }

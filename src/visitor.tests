@@ -7,7 +7,7 @@ import ./exhibit_model { Model, Sample }
 import ./kiosk { Kiosk }
 import ./larkhaven
 import ./larkhaven_votes
-import ./palette
+import ./palette { Palette }
 import ./screen_reader { Districts, DrawnMap, Screen }
 import ./town { BlockId }
 import ./xterm
@@ -39,23 +39,23 @@ table mark_for(amber_lead: Int) -> Char {
   else     => '▲'
 }
 
-fn expect_true_marks(map: DrawnMap, election: Election) {
+fn expect_true_marks(map: DrawnMap, election: Election, colors: Palette) {
   for id, cells in map.blocks {
     lead = amber_lead(election, [id])
     marks = cells.filter(cell => cell.glyph is not ' ' | '░')
     expect marks.map(cell => cell.glyph) == [mark_for(lead)]
-    expect marks[0].style.color == palette.bright(leader_for(lead))
+    expect marks[0].style.color == colors.mark(leader_for(lead))
   }
 }
 
-fn expect_true_winners(screen: Screen, map: DrawnMap, election: Election) {
+fn expect_true_winners(screen: Screen, map: DrawnMap, election: Election, colors: Palette) {
   leads = map.districts.map(ids => amber_lead(election, ids))
   (amber, teal) = (leads.count(lead => lead > 0), leads.count(lead => lead < 0))
   seats = "● ".repeat(amber) + "= ".repeat(7 - amber - teal) + "▲ ".repeat(teal)
   expect screen.text.contains("Amber {amber} {seats}{teal} Teal")
 
   for district, lead in leads {
-    fill = palette.deep(leader_for(lead))
+    fill = colors.fill(leader_for(lead))
     expect map.districts[district].all(
       id => map.blocks[id].all(cell => cell.style.background == fill)
     )
@@ -153,8 +153,8 @@ test "the map can be read at every scale" {
   screen = Screen(kiosk.frame())
   map = screen.map_of(geography)
   expect map.blocks[0].size == [2, 3, 8, 10, 21, 36][scale]
-  expect_true_marks(map, election)
-  expect_true_winners(screen, map, election)
+  expect_true_marks(map, election, :full)
+  expect_true_winners(screen, map, election, :full)
   expect_fair(screen, map)
 }
 
@@ -172,7 +172,7 @@ fn Visit.new(
   support: ColorSupport = :ansi256,
 ) -> Visit {
   var visit = Visit {
-    kiosk: Kiosk(seed: seed, election: election),
+    kiosk: Kiosk(seed: seed, election: election, colors: Palette.for_terminal(support)),
     model: Model(seed),
     election,
     support,
@@ -227,8 +227,8 @@ fn Visit.look(edit self) {
 
   expect_telling_colors(seen, @model.shown_map(), @election)
 
-  map = screen.map_of(geography)
-  expect_true_marks(map, @election)
+  (map, colors) = (screen.map_of(geography), Palette.for_terminal(@support))
+  expect_true_marks(map, @election, colors)
   expect screen.text.contains("districts merge") == (@model.shown_merge() is not none)
   if @model.shown_merge() is some(merged) {
     // Two districts have become one, and the rest are as they were.
@@ -238,12 +238,12 @@ fn Visit.look(edit self) {
     // The merged pair isn't a district, so it's shown as won by nobody.
     for ids in map.districts {
       is_merged = not @model.shown_map().has(ids)
-      expect (map.blocks[ids[0]][0].style.background == palette.merged) == is_merged
+      expect (map.blocks[ids[0]][0].style.background == colors.merged) == is_merged
     }
   } else {
     expect map.districts == @model.shown_map()
     expect_fair(screen, map)
-    expect_true_winners(screen, map, @election)
+    expect_true_winners(screen, map, @election, colors)
   }
 }
 
