@@ -48,6 +48,16 @@ fn expect_true_marks(map: DrawnMap, election: Election, colors: Palette) {
   }
 }
 
+// A visitor can look up any mark that's on the map, in a legend that isn't cut short.
+fn expect_marks_explained(screen: Screen, map: DrawnMap) {
+  lines = screen.text.lines()
+  legend = lines.first_where(line => line.contains("Larkhaven")) else panic("there's no legend")
+  expect not legend.contains("…")
+  for cell in map.blocks.flat_map(cells => cells) {
+    if cell.glyph is not ' ' | '░' { expect legend.contains("{cell.glyph}") }
+  }
+}
+
 fn expect_true_winners(screen: Screen, map: DrawnMap, election: Election, colors: Palette) {
   leads = map.districts.map(ids => amber_lead(election, ids))
   (amber, teal) = (leads.count(lead => lead > 0), leads.count(lead => lead < 0))
@@ -229,6 +239,7 @@ fn Visit.look(edit self) {
 
   (map, colors) = (screen.map_of(geography), Palette.for_terminal(@support))
   expect_true_marks(map, @election, colors)
+  expect_marks_explained(screen, map)
   expect screen.text.contains("districts merge") == (@model.shown_merge() is not none)
   if @model.shown_merge() is some(merged) {
     // Two districts have become one, and the rest are as they were.
