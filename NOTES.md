@@ -6,7 +6,6 @@
 - **What is the population tolerance?** The brief gives no number. Here it's 5% either side of an equal share of the residents.
 - **Who wins a tied district?** Here nobody does, so it counts for neither side.
 - **Will it run unattended?** Here any visitor can quit, which loses the samples, or leave it paused for good. It could instead ignore `q` and resume when idle.
-- **Should the screen explain a tie?** Three of Larkhaven's blocks are tied and marked `=`, which the legend has no room for at 80 columns. Explaining it would take a shorter legend or another row.
 - **Can one sample race for over a week?** At 80 columns, the chart's caption loses the end of the word "maps" at 100 million maps (9 days), and the table cuts the count short at a billion (87 days). A slightly wider window shows both whole.
 
 ## Rules that must always hold
@@ -27,7 +26,7 @@
 - One neighborhood at a time can be required to stay whole. Every starting map keeps all four whole.
 - Of the earlier samples, the largest is kept for each set of requirements, whichever map it started from, and the later of two that are as large. One that never left its starting map isn't kept. Nothing is saved after quitting.
 - The walk goes on while the starting map or the table of samples is shown, and while the window is too small.
-- A block's mark is large if a party leads there by 20 votes or more. A block whose vote is tied is marked `=`, and so is a tied district's seat. A tied district is gray.
+- A block's mark is large if a party leads there by 20 votes or more. A block whose vote is tied is marked `=`, and so is a tied district's seat. A tied district is gray. The legend explains all five marks, in one whole row at 80 columns.
 - With 16 colors, Amber's districts are yellow, Teal's are cyan, a tied one is light gray, and two that have merged are magenta. The marks and the shading on them are black, so only a mark's shape shows who leads. The lit bar is yellow, and the others are gray.
 - The chart's scale steps up whenever the longest bar would outgrow it. A result that has come up always has a visible bar.
 - The lit bar is the result of the map on the screen. That's the starting map while it's shown, and the map from before while two districts are merged.

@@ -119,7 +119,7 @@ fn narration(state: Exhibit) -> Text {
 
 fn footer(state: Exhibit) {
   muted = palette.ink(palette.muted)
-  legend = "Marks show who leads in each block of Larkhaven: ● ▲ by a lot, • ▴ by a little."
+  legend = "Who leads each block of Larkhaven: ● ▲ by a lot, • ▴ by a little. = is a tie."
   ui.label(if state.page is :samples { "" } else { legend }, style: muted)
   ui.label(
     "Lines ignore votes. Districts stay connected and within {tolerance_percent}% of equal population.",
