@@ -1,12 +1,8 @@
 # Notes
 
 ## Open questions
-- **Who chooses the starting map?** The brief doesn't say. Here the visitor does, from three maps that come with the town.
-- **Does pausing begin the chart again?** The brief's sentence can be read that way. Here it doesn't, since a pause changes no requirement.
-- **What is the population tolerance?** The brief gives no number. Here it's 5% either side of an equal share of the residents.
-- **Who wins a tied district?** Here nobody does, so it counts for neither side.
-- **Will it run unattended?** Here any visitor can quit, which loses the samples, or leave it paused for good. It could instead ignore `q` and resume when idle.
-- **Can one sample race for over a week?** At 80 columns, the chart's caption loses the end of the word "maps" at 100 million maps (9 days), and the table cuts the count short at a billion (87 days). A slightly wider window shows both whole.
+- **Should Ctrl-Z suspend an unattended exhibit?** The ticket doesn't name it. Here it does nothing with `--unattended`, since it would leave a shell on the screen for good, against rule 9.
+- **What if a visitor leaves the window too small?** The program can't resize it, so rule 9 can't be kept there. The exhibit still goes back to drawing maps, but shows them only once the window is 80 by 24 again.
 
 ## Rules that must always hold
 1. Every block belongs to exactly one district.
@@ -17,8 +13,15 @@
 6. The chart counts each map visited once, under its true result, and never mixes maps drawn under different requirements.
 7. A tally is only ever described as a sample.
 8. I can read every mark, with 16 colors or with 256. All that's drawn, apart from the water, has a contrast of at least 3 to 1 with its background, by the WCAG formula and xterm's default colors.
+9. An unattended exhibit that's left alone is always back to drawing maps, in view, within two minutes.
+10. Being left alone never ends, alters or mixes a sample, and never changes which maps a seed draws.
 
 ## Other rules
+- The visitor chooses the starting map, from three that come with the town.
+- A pause keeps the chart, since it changes no requirement.
+- The population tolerance is 5% either side of an equal share of the residents.
+- Nobody wins a tied district, so it counts for neither side.
+- With `--unattended`, the screen never offers `q`, even when the window is too small. Every key starts the two minutes again, even one that does nothing, and so does a paste. Resizing the window doesn't.
 - The starting map counts as the first map of a sample. A map that's visited again is counted again, but a search that finds no new border counts nothing.
 - A map is counted when its new border appears. Two merged districts are a moment of the animation and not a map, so a pause shows the whole map from before they merged.
 - Each new sample makes its own random choices, so coming back to the same settings doesn't replay an earlier one.

@@ -22,6 +22,8 @@ A capital does just what its small letter does. `c`, `n` and `s` each begin the 
 
 The maps are drawn by *recombination*: a random tree joins the blocks of the merged districts, and is cut where both parts are fair-sized. Each map is close to the one before it, and some shapes come up more often than others. So a chart is only a sample, and doesn't give the odds over all possible maps.
 
+At 80 columns, the chart's caption is cut short once a sample has 100 million maps, and the table's count at a billion. The first takes about 9 days of racing, or 3 years at the steady pace. A slightly wider window shows both whole.
+
 ## How sure it is
 **Checked on every map, by checks that are proved to let no bad map through:**
 - Each block belongs to exactly one district.
