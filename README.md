@@ -3,7 +3,8 @@ A full-screen terminal exhibit. Two neighboring districts of Larkhaven, an inven
 
     stet build
     tmp/main
-    tmp/main --seed 7    # draws the same series of maps each time
+    tmp/main --seed 7        # draws the same series of maps each time
+    tmp/main --unattended    # for a lobby, with or without --seed
 
 It needs a UTF-8 terminal of at least 80 by 24, and looks best with 256 colors, though it has a second palette for 16. It grows to fit a larger one.
 
@@ -16,13 +17,16 @@ It needs a UTF-8 terminal of at least 80 by 24, and looks best with 256 colors, 
 | `s` | Chooses the next of three starting maps |
 | `v` | Shows the starting map, or goes back |
 | `t` | Shows this sample beside earlier ones, or goes back |
-| `q` | Quits |
+| `q` | Quits, unless the exhibit is unattended |
 
 A capital does just what its small letter does. `c`, `n` and `s` each begin the chart again, from the starting map. With `--seed`, pressing them in the same order gives the same series of maps, whenever you press them.
 
 The maps are drawn by *recombination*: a random tree joins the blocks of the merged districts, and is cut where both parts are fair-sized. Each map is close to the one before it, and some shapes come up more often than others. So a chart is only a sample, and doesn't give the odds over all possible maps.
 
 At 80 columns, the chart's caption is cut short once a sample has 100 million maps, and the table's count at a billion. The first takes about 9 days of racing, or 3 years at the steady pace. A slightly wider window shows both whole.
+
+## Running unattended
+With `--unattended`, `q` and `Q` do nothing, and nor does Ctrl-Z. **Staff end the program with Ctrl-C,** or with a signal such as SIGTERM.
 
 ## How sure it is
 **Checked on every map, by checks that are proved to let no bad map through:**

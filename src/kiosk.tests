@@ -6,9 +6,9 @@ import ./exhibit { Exhibit }
 import ./larkhaven
 import ./larkhaven_votes
 import ./palette { Palette }
-import ./view
+import ./view { Setup }
 
-pub type Kiosk { state: Exhibit, colors: Palette, session: ui.Session }
+pub type Kiosk { state: Exhibit, setup: Setup, session: ui.Session }
 
 pub fn Kiosk.new(
   columns: Int = 80,
@@ -16,18 +16,19 @@ pub fn Kiosk.new(
   seed: Int = 1,
   election: Election = larkhaven_votes.votes(),
   colors: Palette = :full,
+  is_unattended: Bool = false,
 ) -> Kiosk {
   Kiosk {
     state: Exhibit.new(larkhaven.starting_maps(), larkhaven.neighborhoods(), election, seed),
-    colors,
+    setup: Setup { colors, is_unattended },
     session: ui.Session.new((columns, rows)),
   }
 }
 
 pub fn Kiosk.frame(edit self) -> Frame {
-  colors = @colors
+  setup = @setup
   edit state = @state
-  @session.render((edit provider) => with ui.View = edit provider { view.show(edit state, colors) })
+  @session.render((edit provider) => with ui.View = edit provider { view.show(edit state, setup) })
 }
 
 pub fn Kiosk.screen(edit self) -> Text { @frame().text() }

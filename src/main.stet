@@ -1,4 +1,4 @@
-// districts [--seed N]
+// districts [--seed N] [--unattended]
 //
 // Runs the exhibit on the terminal until someone quits.
 import cli
@@ -14,7 +14,8 @@ import ./view
 
 // Redraws the districts of an invented town, and tallies how the same votes turn out.
 data Options {
-  seed: Int?,  // draw the same series of maps as another run with this number
+  seed: Int?,        // draw the same series of maps as another run with this number
+  unattended: Bool,  // ignore q and Ctrl-Z, so that only Ctrl-C or a signal ends it
 }
 
 Options is cli.Cli { seed as "--seed N" }
@@ -23,13 +24,13 @@ Options is cli.Cli { seed as "--seed N" }
 const time_to_stop = 5s
 
 // Takes over the terminal, runs the view until it ends, and then puts the terminal back.
-fn run_on_screen(edit state: Exhibit) -> ui.Ending {
+fn run_on_screen(edit state: Exhibit, is_unattended: Bool) -> ui.Ending {
   (ending, received) = terminal.full_screen(time_to_stop, screen => with ScreenIo = screen.io() {
-    colors = Palette.for_terminal(ScreenIo.palette())
+    setup = view.Setup { colors: Palette.for_terminal(ScreenIo.palette()), is_unattended }
     ui.run(
       edit state,
       ui.Options { uses_mouse: false },
-      (edit draft, edit provider) => with ui.View = edit provider { view.show(edit draft, colors) },
+      (edit draft, edit provider) => with ui.View = edit provider { view.show(edit draft, setup) },
     )
   })
 
@@ -57,7 +58,7 @@ fn main() -> u8 {
   seed = options.seed else Random.below(Int.max_value())
   var state =
     Exhibit.new(larkhaven.starting_maps(), larkhaven.neighborhoods(), larkhaven_votes.votes(), seed)
-  ending = run_on_screen(edit state) catch e {
+  ending = run_on_screen(edit state, options.unattended) catch e {
     return io.report(1, "districts: can't use the terminal: {e}")
   }
 

@@ -31,9 +31,32 @@ test "Ctrl-C isn't a success" {
 
 test "the terminal is put back after SIGTERM" {
   run_as_written()  // If the signal were lost, the program would rightly keep running.
+  if each(false, true) { Env.arguments = ["--unattended"] }
   Signals.after(1s, :term)
   _ = main()
   expect Terminal.mode is :normal and Signals.exit_signal == :term
+}
+
+test "an unattended exhibit goes on after q, Q and Ctrl-Z, and Ctrl-C ends it" {
+  run_as_written()
+  Env.arguments = ["--unattended"]
+  Stdin.after(1s, each("q", "Q", "\x1a"))
+  Stdin.after(3s, "\x03")
+  expect main() == 130 and Terminal.mode is :normal
+
+  // It left the alternate screen only at the end, and had drawn maps until then.
+  expect last_screen().text.contains("in a sample of 4 maps")
+  expect not Stdout.out.contains("quit")
+}
+
+test "--help tells the staff how to end an unattended exhibit" {
+  _ = cli.parse<Options>("districts", ["--help"]) catch e {
+    help = e.help.map(line => "{line}").join("\n")
+    for words in ["--unattended", "ignore q", "Ctrl-C or a signal"] { expect help.contains(words) }
+    return
+  }
+
+  panic("it gave no help")
 }
 
 test "it says so if there's no terminal" {

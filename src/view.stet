@@ -27,10 +27,13 @@ const keys: List<(Char, Event)> = [
   ('t', :toggle_page(:samples)),
 ]
 
+// What's settled when the program starts. An unattended exhibit has nobody to look after it.
+pub data Setup { colors: Palette, is_unattended: Bool }
+
 // This runs again after every key or timer, so it changes the state only inside a handler.
-pub fn show(edit state: Exhibit, colors: Palette) {
+pub fn show(edit state: Exhibit, setup: Setup) {
   ui.column(height: :fill, style: palette.ink(palette.text), () => {
-    ui.with_size((columns, rows) => layout(state, colors, columns, rows))
+    ui.with_size((columns, rows) => layout(state, setup, columns, rows))
   })
 
   if not state.is_paused and ui.every("beat", state.pace.beat) { state.apply(:beat) }
@@ -38,7 +41,12 @@ pub fn show(edit state: Exhibit, colors: Palette) {
     if is_typed(key) { state.apply(event) }
   }
 
-  if is_typed('q') { ui.quit() }
+  if setup.is_unattended {
+    // Taking Ctrl-Z stops it from suspending the program, which would leave a shell on the screen.
+    _ = ui.is_pressed(:char('z'), mods: :ctrl)
+  } else if is_typed('q') {
+    ui.quit()
+  }
 }
 
 // A capital counts as its small letter, since a visitor may have left Caps Lock on.
@@ -46,22 +54,24 @@ fn is_typed(key: Char) -> Bool {
   ui.is_pressed(:char(key)) or ui.is_pressed(:char(key.upper_ascii()))
 }
 
-fn layout(state: Exhibit, colors: Palette, columns: Size, rows: Size) {
+fn layout(state: Exhibit, setup: Setup, columns: Size, rows: Size) {
   town = state.walk.plan.town
   side_columns = max(min_side_columns, columns / 3)
-  scale = map_view.largest_scale(town, columns - side_columns, rows - other_rows)
-    else return ui.text("Please make the window at least 80 by 24, or press q to quit.")
+  scale = map_view.largest_scale(town, columns - side_columns, rows - other_rows) else {
+    way_out = if setup.is_unattended { "" } else { ", or press q to quit" }
+    return ui.text("Please make the window at least 80 by 24{way_out}.")
+  }
 
   (map_columns, map_rows) = scale.map_size(town)
   centered(min(columns, map_columns + max_side_columns), () => {
     heading(state)
     ui.column(height: :fixed(map_rows), () => match state.page {
-      :live_map => map_page(state, state.walk.plan, state.visible_stage(), scale, colors)
-      :starting_map => map_page(state, state.start().plan, :settled, scale, colors)
+      :live_map => map_page(state, state.walk.plan, state.visible_stage(), scale, setup.colors)
+      :starting_map => map_page(state, state.start().plan, :settled, scale, setup.colors)
       :samples => shelf_view.show(state.tally, state.shelf)
     })
 
-    footer(state)
+    footer(state, setup)
   })
 }
 
@@ -117,7 +127,7 @@ fn narration(state: Exhibit) -> Text {
   }
 }
 
-fn footer(state: Exhibit) {
+fn footer(state: Exhibit, setup: Setup) {
   muted = palette.ink(palette.muted)
   legend = "Who leads each block of Larkhaven: ● ▲ by a lot, • ▴ by a little. = is a tie."
   ui.label(if state.page is :samples { "" } else { legend }, style: muted)
@@ -132,13 +142,15 @@ fn footer(state: Exhibit) {
     ("s", "start: {state.start().name}"),
   ])
 
-  key_hints([
+  var hints: List<(Text, Text)> = [
     ("space", if state.is_paused { "resume" } else { "pause" }),
     ("+ -", "pace: {state.pace.name}"),
     ("v", if state.page is :starting_map { "back" } else { "view start" }),
     ("t", if state.page is :samples { "back" } else { "samples" }),
-    ("q", "quit"),
-  ])
+  ]
+
+  if not setup.is_unattended { hints.push(("q", "quit")) }
+  key_hints(hints)
 }
 
 fn key_hints(hints: [(Text, Text)]) {

@@ -153,3 +153,11 @@ test "v shows the starting map while the chart goes on growing" {
 test "a wide screen leaves a third of its columns for the chart" {
   expect screen_of_size(160, 45).contains("Only a sample, so not the odds over all possible maps.")
 }
+
+test "q quits and is offered on every page, at any size, unless the exhibit is unattended" {
+  is_unattended = each(false, true)
+  var kiosk = Kiosk(each(79, 80), 24, is_unattended: is_unattended)
+  screen = kiosk.press(each("", " ", "v", "t"))
+  expect screen.contains("quit") == not is_unattended
+  expect kiosk.press(each("q", "Q")) == screen and kiosk.has_quit() == not is_unattended
+}
