@@ -28,6 +28,8 @@ At 80 columns, the chart's caption is cut short once a sample has 100 million ma
 ## Running unattended
 With `--unattended`, `q` and `Q` do nothing, and nor does Ctrl-Z. **Staff end the program with Ctrl-C,** or with a signal such as SIGTERM.
 
+When no key has been pressed for two minutes, the exhibit goes back to the live map, unpaused, at the steady pace. The requirements, the starting map, the walk, the chart and the earlier samples carry on as they were. Without the option, a pause, a page or a pace lasts until it's changed.
+
 ## How sure it is
 **Checked on every map, by checks that are proved to let no bad map through:**
 - Each block belongs to exactly one district.

@@ -16,9 +16,11 @@ pub table Pace | beat: Duration | stages_per_beat: Size {
 // The walk goes on whichever page is shown.
 pub type Page = live_map | starting_map | samples
 
-// A beat is the passing of time. A visitor does the rest.
+// A beat is the passing of time, and an exhibit is left alone when no key has come for a while. A
+// visitor does the rest.
 pub type Event =
   | beat
+  | left_alone
   | toggle_pause
   | faster
   | slower
@@ -116,8 +118,14 @@ pub fn Exhibit.apply(edit self, event: Event) {
     @shelf.has_as_large_as(old @tally)
   }
 
+  // An exhibit that's left alone goes back to drawing maps, in view, and nothing else changes.
+  claim if event is :left_alone {
+    identical(self, Exhibit { ..old self, page: :live_map, pace: :steady, is_paused: false })
+  }
+
   match event {
     :beat => if not @is_paused { @advance(@pace.stages_per_beat) }
+    :left_alone => (@page, @pace, @is_paused) = (:live_map, :steady, false)
     :toggle_pause => @is_paused = not @is_paused
     :toggle_page(page) => @page = if @page == page { :live_map } else { page }
     :faster => @pace = Pace.all.get(Int(@pace) + 1) else @pace

@@ -56,3 +56,16 @@ pub fn Kiosk.wait(edit self, beats: Size) -> ignorable Text {
 
   screen
 }
+
+// Returns the screen after this long. As on a terminal, each timer fires just when it's due.
+pub fn Kiosk.leave(edit self, time: Duration) -> ignorable Text {
+  var screen = @screen(), remaining = time
+  while remaining > 0s {
+    step = min(@session.next_timeout() else remaining, remaining)
+    @pass_time(step)
+    remaining -= step
+    screen = @screen()
+  }
+
+  screen
+}

@@ -14,8 +14,11 @@ import ./view
 
 // Redraws the districts of an invented town, and tallies how the same votes turn out.
 data Options {
-  seed: Int?,        // draw the same series of maps as another run with this number
-  unattended: Bool,  // ignore q and Ctrl-Z, so that only Ctrl-C or a signal ends it
+  // draw the same series of maps as another run with this number
+  seed: Int?,
+  // ignore q and Ctrl-Z, so that only Ctrl-C or a signal ends it, and go back to the live map after
+  // two minutes without a key
+  unattended: Bool,
 }
 
 Options is cli.Cli { seed as "--seed N" }

@@ -49,10 +49,30 @@ test "an unattended exhibit goes on after q, Q and Ctrl-Z, and Ctrl-C ends it" {
   expect not Stdout.out.contains("quit")
 }
 
+test "only with --unattended does a paused table give way to the live map" {
+  run_as_written()
+  (arguments, time, key, status, sign): (List<Text>, Duration, Str, u8, Str) = each(
+    (["--unattended", "--seed", "7"], 119s, "\x03", 130, "Samples side by side."),
+    (["--unattended", "--seed", "7"], 121s, "\x03", 130, "in a sample of 2 maps"),
+    (["--seed", "7"], 10m, "q", 0, "Samples side by side."),
+  )
+  Env.arguments = arguments
+  Stdin.after(10ms, " t")
+  Stdin.after(time, key)
+  expect main() == status
+
+  screen = last_screen().text
+  expect screen.contains(sign)
+    and screen.contains("space resume") == screen.contains("side by side")
+}
+
 test "--help tells the staff how to end an unattended exhibit" {
   _ = cli.parse<Options>("districts", ["--help"]) catch e {
     help = e.help.map(line => "{line}").join("\n")
-    for words in ["--unattended", "ignore q", "Ctrl-C or a signal"] { expect help.contains(words) }
+    for words in ["--unattended", "ignore q", "Ctrl-C or a signal", "two minutes"] {
+      expect help.contains(words)
+    }
+
     return
   }
 

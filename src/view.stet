@@ -1,4 +1,5 @@
 // What the screen shows, and what each key does.
+import bytes { encode_to, try_decode }
 import extra/term_ui as ui
 import ./chart_view
 import ./exhibit { Event, Exhibit }
@@ -13,6 +14,9 @@ import ./walk { Stage }
 const other_rows = 5
 const min_side_columns = 31
 const max_side_columns = 64
+
+// How long an unattended exhibit waits for another key before it goes back to the live map.
+const idle_time = 2m
 
 // = shares a key with +, and saves the visitor from holding Shift.
 const keys: List<(Char, Event)> = [
@@ -37,6 +41,7 @@ pub fn show(edit state: Exhibit, setup: Setup) {
   })
 
   if not state.is_paused and ui.every("beat", state.pace.beat) { state.apply(:beat) }
+  if setup.is_unattended and has_been_left_alone() { state.apply(:left_alone) }
   for (key, event) in keys {
     if is_typed(key) { state.apply(event) }
   }
@@ -47,6 +52,25 @@ pub fn show(edit state: Exhibit, setup: Setup) {
   } else if is_typed('q') {
     ui.quit()
   }
+}
+
+// Returns true once, when no key has come for `idle_time`. Call it before any key's handler, since
+// it doesn't see a key that an earlier one has taken.
+fn has_been_left_alone() -> Bool {
+  var is_due = false
+  ui.with_state("idle", "", 0, try_decode<Int>, encode_to<Int>, (edit key_count) => {
+    // A key that the library has no name for, such as the keypad's 5, is `:unknown`. Unlike
+    // `intercept_keys`, this sees those too.
+    ui.on_event(event => {
+      if event is :key(_, _) | :paste(_) | :unknown(_) { key_count += 1 }
+      false
+    })
+
+    // A new name begins a new timer.
+    is_due = ui.after("key {key_count}", idle_time)
+  })
+
+  is_due
 }
 
 // A capital counts as its small letter, since a visitor may have left Caps Lock on.
