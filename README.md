@@ -45,6 +45,7 @@ That the search's maps pass these checks is only tested. So are the figure of 5%
 - A redraw moves blocks only between the two districts that merged.
 - The tally behind the chart counts each map of the current walk once, under its true result, and nothing else. The result that it marks is the starting map's.
 - A requirement stands until the visitor changes that very one. Changing one, or choosing a starting map, begins a new walk and a new tally, which is labeled with the walk's requirements. Pausing, or changing the pace or the page, leaves the walk and the tally as they were.
+- Going back after being left alone sets the live map, unpaused, at the steady pace, and changes nothing else. It has no bearing on the maps that a seed draws.
 - An earlier tally that's kept is just as it was last charted, and is never altered. The largest under each set of requirements is never lost, unless it had only its starting map.
 
 The proofs are about the exhibit's state. They stop short of the view, which turns keys and time into events and draws the screen. They also don't rule out a panic, and say nothing of an event that ends in one. So `stet prove` lists the assumption that a step of the walk returns. If one ever panicked, the screen would say so, and the map would stand still until `c`, `n` or `s` was pressed.
@@ -54,7 +55,8 @@ The compiler also holds the code to two limits in package.stet: only main can fe
 **Only tested:**
 - That the search finds a new border, that it counts nothing when it finds none, and that it can reach every map of some small towns.
 - That favoring compact shapes shortens the borders, by about a sixth, and still shortens them when a neighborhood stays whole.
-- The keys, the timer and all that's drawn, including the word "sample". A simulated visitor presses keys, races and resizes the window, and after each step reads back the districts, the marks, the chart with its lit bar, or the table of samples. That covers all six scales of the map.
+- The keys, the timer and all that's drawn, including the word "sample". A simulated visitor presses keys, races, walks away and resizes the window, and after each step reads back the districts, the marks, the chart with its lit bar, or the table of samples. That covers all six scales of the map.
+- That an unattended exhibit ignores `q`, and goes back two minutes after the last key.
 - That all but the water has a contrast of at least 3 to 1, in xterm's default 16 or 256 colors. The visitor checks that after each step too.
 - That the view gives the votes no way to sway the lines. Under four different elections, the visitor has to see the maps of a walk that was never given any votes.
 

@@ -13,6 +13,8 @@ pub data Sample { title: Text, maps: List<Districts> }
 pub type Showing = live | start | samples
 
 // The paces are numbered from the slowest.
+const pace_names = ["slow", "steady", "brisk", "racing"]
+const steady = 1
 const racing = 3
 
 pub type Model {
@@ -21,15 +23,21 @@ pub type Model {
   finished: List<Sample> = [],
   pub readonly showing: Showing = :live,
   walk: Walk,
-  pace: Int = 1,
+  pace: Int = steady,
   is_paused: Bool = false,
+  is_unattended: Bool,
+  since_last_key: Duration = 0s,
   // Every c, n and s that has been pressed.
   choices: Text = "",
 }
 
-pub fn Model.new(seed: Int) -> Model {
+pub fn Model.new(seed: Int, is_unattended: Bool = false) -> Model {
   start = larkhaven.starting_maps()[0].plan
-  Model { sample: first_sample(start, Requirements {}), walk: Walk(start, Requirements {}, seed) }
+  Model {
+    sample: first_sample(start, Requirements {}),
+    walk: Walk(start, Requirements {}, seed),
+    is_unattended,
+  }
 }
 
 fn first_sample(start: Plan, requirements: Requirements) -> Sample {
@@ -45,7 +53,9 @@ fn grouped(owners: [District]) -> Districts {
 }
 
 pub fn Model.press(edit self, key: Char) {
+  @since_last_key = 0s
   match key {
+    'x' => {}
     ' ' => @is_paused = not @is_paused
     '+' => @pace = min(@pace + 1, racing)
     '-' => @pace = max(@pace - 1, 0)
@@ -79,6 +89,13 @@ pub fn Model.beat(edit self) {
   }
 }
 
+pub fn Model.pass_time(edit self, time: Duration) {
+  @since_last_key += time
+  if @is_unattended and @since_last_key >= 120s {
+    (@showing, @pace, @is_paused) = (:live, steady, false)
+  }
+}
+
 // The largest finished sample under each set of requirements. Of two as large, it's the later.
 pub fn Model.earlier_samples(self) -> List<Sample> {
   by_title = @finished.filter(sample => sample.maps.size > 1).group_by(sample => sample.title)
@@ -93,6 +110,8 @@ pub fn Model.captions(self) -> List<Text> {
     "favor compact: {if @walk.requirements.favors_compact { "on" } else { "off" }} ",
     "keep whole: {@walk.requirements.kept_whole?.name else "none"} ",
     "start: {@start_name()}\n",
+    "space {if @is_paused { "resume" } else { "pause" }} ",
+    "pace: {pace_names[@pace]} ",
   ]
 
   if @showing is :start { captions.push("This is the starting map, {@start_name()}.") }

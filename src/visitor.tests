@@ -180,10 +180,16 @@ fn Visit.new(
   seed: Int,
   election: Election = larkhaven_votes.votes(),
   support: ColorSupport = :ansi256,
+  is_unattended: Bool = false,
 ) -> Visit {
   var visit = Visit {
-    kiosk: Kiosk(seed: seed, election: election, colors: Palette.for_terminal(support)),
-    model: Model(seed),
+    kiosk: Kiosk(
+      seed: seed,
+      election: election,
+      colors: Palette.for_terminal(support),
+      is_unattended: is_unattended,
+    ),
+    model: Model(seed, is_unattended),
     election,
     support,
   }
@@ -201,12 +207,15 @@ fn Visit.press(edit self, keys: Str) {
 }
 
 fn Visit.watch(edit self, beats: Size) {
-  for _ in 0..beats {
-    // The timer skips the beats that it misses, so this is one beat at any pace.
-    @kiosk.pass_time(1s)
-    @model.beat()
-    @look()
-  }
+  for _ in 0..beats { @look_after(1s) }
+}
+
+// The timer skips the beats that it misses, so a second or more is one beat at any pace.
+fn Visit.look_after(edit self, time: Duration) {
+  @kiosk.pass_time(time)
+  @model.beat()
+  @model.pass_time(time)
+  @look()
 }
 
 fn Visit.resize(edit self, window: (Int, Int)) {
@@ -282,25 +291,30 @@ table Key      | text: Str {
   start        | "s"
   view_start   | "v"
   samples      | "t"
+  unused       | "x"
 }
 
 type Columns = Int where 70 <= it <= 260
 type Rows = Int where 20 <= it <= 64
-type Action = glance | watch | race | press(Key) | resize(Columns, Rows)
+type Action = glance | watch | step_away | leave | race | press(Key) | resize(Columns, Rows)
 type Actions = List<Action> where it.size <= 12
 
 test "every map on the screen is fair, and the chart counts just those" (
   seed: u32,
   voting: Voting,
   has_few_colors: Bool,
+  is_unattended: Bool,
   actions: Actions,
 ) {
   set_time_limit(120s)
-  var visit = Visit(seed, voting.election(), if has_few_colors { :ansi16 } else { :ansi256 })
+  support: ColorSupport = if has_few_colors { :ansi16 } else { :ansi256 }
+  var visit = Visit(seed, voting.election(), support, is_unattended)
   for action in actions {
     match action {
       :glance => {}
       :watch => visit.watch(4)
+      :step_away => visit.look_after(70s)
+      :leave => visit.look_after(2m)
       :race => visit.press("+++")
       :press(key) => visit.press(key.text)
       :resize(columns, rows) => visit.resize((columns, rows))
@@ -345,6 +359,20 @@ test "the starting map is shown whole, with its own result, while the walk goes 
   visit.watch(30)
   visit.press("v")
   expect visit.results().size == 11 and visit.results().any(won => won != 4)
+}
+
+test "being left alone on any page, at any pace, paused or not, loses no sample and skips no map" {
+  var visit = Visit(seed: 1, is_unattended: true)
+  visit.watch(2)
+  visit.press("cns")
+  visit.watch(4)  // This stops while two districts are merged.
+  visit.press(each("", "v", "t") + each("-", "", "+", "++") + each("", " "))
+  visit.look_after(2m)
+  expect visit.model.showing is :live
+
+  visit.watch(3)
+  visit.press("t")
+  expect visit.model.earlier_samples().size == 1 and visit.results().size > 2
 }
 
 test "a race counts every map that goes by, and draws the same lines under any votes" {
