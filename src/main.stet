@@ -16,8 +16,8 @@ import ./view
 data Options {
   // draw the same series of maps as another run with this number
   seed: Int?,
-  // ignore q and Ctrl-Z, so that only Ctrl-C or a signal ends it, and go back to the live map after
-  // two minutes without a key
+  // ignore q, Q and Ctrl-Z (Ctrl-C or a signal still ends it),
+  // and go back to the live map after two minutes without a key
   unattended: Bool,
 }
 
