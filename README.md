@@ -6,7 +6,7 @@ A full-screen terminal exhibit. Two neighboring districts of Larkhaven, an inven
     tmp/main --seed 7        # draws the same series of maps each time
     tmp/main --unattended    # for a lobby, with or without --seed
 
-It needs a UTF-8 terminal of at least 80 by 24, and looks best with 256 colors, though it has a second palette for 16. It grows to fit a larger one.
+It needs a UTF-8 terminal of at least 80 by 24, and grows to fit a larger one. It looks best with 256 colors, and has a second palette for 16.
 
 | Key | What it does |
 |-|-|
