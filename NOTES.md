@@ -1,8 +1,7 @@
 # Notes
 
 ## Open questions
-- **Should Ctrl-Z suspend an unattended exhibit?** The ticket doesn't name it. Here it does nothing with `--unattended`, since it would leave a shell on the screen for good, against rule 9.
-- **What if a visitor leaves the window too small?** The program can't resize it, so rule 9 can't be kept there. The exhibit still goes back to drawing maps, but shows them only once the window is 80 by 24 again.
+None.
 
 ## Rules that must always hold
 1. Every block belongs to exactly one district.
@@ -13,8 +12,11 @@
 6. The chart counts each map visited once, under its true result, and never mixes maps drawn under different requirements.
 7. A tally is only ever described as a sample.
 8. I can read every mark, with 16 colors or with 256. All that's drawn, apart from the water, has a contrast of at least 3 to 1 with its background, by the WCAG formula and xterm's default colors.
-9. An unattended exhibit that's left alone is always back to drawing maps, in view, within two minutes.
+9. An unattended exhibit that's left alone is always back to drawing maps within two minutes. They're in view if the window is at least 80 by 24.
 10. Being left alone never ends, alters or mixes a sample, and never changes which maps a seed draws.
+11. An example is always a map that this very sample counted, with the result shown, and none counted with that result has a shorter border.
+12. The figures are those of the map beside them, and add up to the town's residents and votes.
+13. Keeping or viewing examples never changes which maps are drawn or counted.
 
 ## Other rules
 - The visitor chooses the starting map, from three that come with the town.
@@ -28,9 +30,17 @@
 - Favoring compact shapes is a preference: each split takes the shortest of several new borders. It rules out no map.
 - One neighborhood at a time can be required to stay whole. Every starting map keeps all four whole.
 - Of the earlier samples, the largest is kept for each set of requirements, whichever map it started from, and the later of two that are as large. One that never left its starting map isn't kept. Nothing is saved after quitting.
-- The walk goes on while the starting map or the table of samples is shown, and while the window is too small.
+- The walk goes on whichever page is shown, and while the window is too small.
 - A block's mark is large if a party leads there by 20 votes or more. A block whose vote is tied is marked `=`, and so is a tied district's seat. A tied district is gray. The legend explains all five marks, in one whole row at 80 columns.
 - With 16 colors, Amber's districts are yellow, Teal's are cyan, a tied one is light gray, and two that have merged are magenta. The marks and the shading on them are black, so only a mark's shape shows who leads. The lit bar is yellow, and the others are gray.
 - The chart's scale steps up whenever the longest bar would outgrow it. A result that has come up always has a visible bar.
-- The lit bar is the result of the map on the screen. That's the starting map while it's shown, and the map from before while two districts are merged.
+- The lit bar is the result of the map on the screen. That's the starting map or an example while it's shown, and the map from before while two districts are merged.
 - The table rounds each share to a whole percent, but shows `<1%` or `>99%` where that would make a result look as if it never came up, or always did.
+- The current sample keeps one example of each result: the map with the shortest border, counted in block sides between districts, without the shores. Of two as short, the earlier stays. The starting map is map 1. Earlier samples keep no examples.
+- A digit whose result hasn't come up shows the live map until it does, and says that no map in this sample has it so far. No result is ever called impossible.
+- `c`, `n` and `s` leave the page up, and the figures on or off. An unattended exhibit that's left alone goes back to the chart, and keeps its examples.
+- The extremes are the examples of Amber's fewest districts, on the left, and of its most. With only one result so far, there's one map, of the same size. A tied district is in neither party's seats there. Their captions take the place of the line about connected districts.
+- The figures stay on behind the extremes and the table of samples. On those two pages, `d` goes to the live map with its figures on.
+- A district's letter is drawn only with the figures, beside a mark near the district's middle, and hides no mark, border or shading. It keeps its letter until it's redrawn. During a merge, the letters and figures are those from before it.
+- A district's difference from an equal share is rounded to the nearest tenth of a percent, and 0.0% has no sign.
+- At 80 by 24, every page offers every key.
