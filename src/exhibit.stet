@@ -1,5 +1,6 @@
 // The state of the exhibit, and what a visitor can do to it. It knows nothing about the screen.
 import ./election { Election }
+import ./gallery { Gallery }
 import ./plan { StartingMap }
 import ./requirements { Neighborhood, Requirements }
 import ./shelf { Shelf }
@@ -38,6 +39,7 @@ pub type Exhibit {
   pub readonly election: Election,
   pub readonly walk: Walk,
   pub readonly tally: Tally,
+  pub readonly gallery: Gallery,
   pub readonly shelf: Shelf = Shelf.new(),
   pub readonly page: Page = :live_map,
   pub readonly pace: Pace = :steady,
@@ -72,11 +74,18 @@ pub fn Exhibit.new(
 
   walk = Walk.new(starts[0].plan, Requirements {}, seed)
   tally = first_tally(walk, election)
-  Exhibit { starts, neighborhoods, election, walk, tally }
+  gallery = first_gallery(walk, election)
+  Exhibit { starts, neighborhoods, election, walk, tally, gallery }
 }
 
 fn first_tally(walk: Walk, election: Election) -> Tally {
   Tally.new(walk.requirements, walk.plan.town.district_count, election.amber_seats(walk.plan))
+}
+
+fn first_gallery(walk: Walk, election: Election) -> Gallery {
+  var gallery = Gallery.new(walk.plan.town.district_count)
+  gallery.offer(walk.plan, election.amber_seats(walk.plan), number: 1)
+  gallery
 }
 
 pub fn Exhibit.start(self) -> read StartingMap { @starts[@chosen] }
@@ -153,7 +162,10 @@ fn Exhibit.advance(edit self, stages: Size) {
   for done in 0..stages {
     invariant identical(@walk, (old @walk).after(done))
 
-    if @walk.advance() { @tally.add(@election.amber_seats(@walk.plan)) }
+    if not @walk.advance() { continue }
+    seats = @election.amber_seats(@walk.plan)
+    @tally.add(seats)
+    @gallery.offer(@walk.plan, seats, number: @tally.map_count())
   }
 }
 
@@ -164,6 +176,7 @@ fn Exhibit.begin_again(edit self, start: Size, requirements: Requirements) {
   @chosen = start
   @walk.restart(@starts[start].plan, requirements)
   @tally = first_tally(@walk, @election)
+  @gallery = first_gallery(@walk, @election)
 }
 
 // Votes never influence where lines are drawn. Two exhibits that are set up alike, apart from their

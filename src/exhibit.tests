@@ -131,3 +131,33 @@ test "a landslide gets the same lines as a close vote, and a different chart" {
   expect close.walk.plan.districts == lopsided.walk.plan.districts and not close.is_at_start()
   expect close.tally.counts[7] == 0 and lopsided.tally.counts[7] == lopsided.tally.map_count()
 }
+
+// Returns the number and the border's length of each map that becomes the example of a result.
+fn examples_in_turn(seats: Size, maps: Size) -> List<(Size, Int)> {
+  var state =
+    Exhibit.new(larkhaven.starting_maps(), larkhaven.neighborhoods(), larkhaven_votes.votes(), 7)
+  var found = List<(Size, Int)>()
+  while state.tally.map_count() < maps {
+    state.apply(:beat)
+    example = state.gallery.example(seats) else continue
+    found.push_unique((example.number, total_border(example.plan)))
+  }
+
+  found
+}
+
+test "a shorter border replaces an example as soon as it's counted, and one as short doesn't" {
+  expect examples_in_turn(seats: 3, maps: 20) == [(1, 37)]
+  expect examples_in_turn(seats: 4, maps: 20).last_items(2) == [(11, 49), (17, 45)]
+  expect examples_in_turn(seats: 5, maps: 22) == []
+  expect examples_in_turn(seats: 5, maps: 255) == [(23, 49), (24, 48), (254, 47), (255, 46)]
+}
+
+test "a new sample's only example is its starting map" {
+  choice: Event = each(:next_start, :toggle_compact, :next_neighborhood)
+  state = after([:faster, :faster, :beat, :beat, choice])
+  [example] =
+    state.gallery.by_seats.filter_map(kept => copy kept) else panic("there isn't just one")
+  expect example.number == 1 and example.seats == state.tally.start_seats
+  expect example.plan.districts == state.start().plan.districts
+}

@@ -117,6 +117,16 @@ fn residents_of(town: Town, districts: [District], district: District) -> Int {
   total
 }
 
+// How many sides of blocks lie between different districts. Shores don't count.
+pub fn Plan.border_length(self) -> Int {
+  var length = 0
+  for block, neighbors in @town.neighbors {
+    length += neighbors.count(other => other < block and @districts[other] != @districts[block])
+  }
+
+  length
+}
+
 // Spreads out from one of the district's blocks, and sees whether that reaches them all.
 fn is_connected(town: Town, districts: [District], district: District) -> Bool {
   require districts.size == town.blocks.size

@@ -33,3 +33,11 @@ test "the check accepts exactly as many ways to divide a square as there are" {
   expect every_plan(square(3, districts: 3)).size == 10
   expect every_plan(square(4, districts: 2)).size == 70
 }
+
+test "a border's length is the sides between districts, without the shores" {
+  expect on_square("1 1\n2 2").border_length() == 2
+  expect Plan.from_drawing(square(3, districts: 3), "1 1 2\n1 2 2\n3 3 3").border_length() == 6
+
+  banks = Frozen.of(Town.from_drawing("10 ~ 10\n10 ~ 10", 2))
+  expect Plan.from_drawing(banks, "1 ~ 2\n1 ~ 2").border_length() == 0
+}
