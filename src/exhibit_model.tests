@@ -109,9 +109,9 @@ pub fn Model.captions(self) -> List<Text> {
   var captions: List<Text> = [
     "favor compact: {if @walk.requirements.favors_compact { "on" } else { "off" }} ",
     "keep whole: {@walk.requirements.kept_whole?.name else "none"} ",
-    "start: {@start_name()}\n",
+    "start: {@start_name()} ",
     "space {if @is_paused { "resume" } else { "pause" }} ",
-    "pace: {pace_names[@pace]} ",
+    "pace: {pace_names[@pace]}\n",
   ]
 
   if @showing is :start { captions.push("This is the starting map, {@start_name()}.") }

@@ -164,13 +164,13 @@ fn footer(state: Exhibit, setup: Setup) {
     ("c", "favor compact: {if requirements.favors_compact { "on" } else { "off" }}"),
     ("n", "keep whole: {requirements.kept_whole?.name else "none"}"),
     ("s", "start: {state.start().name}"),
+    ("+-", "pace: {state.pace.name}"),
   ])
 
   var hints: List<(Text, Text)> = [
     ("space", if state.is_paused { "resume" } else { "pause" }),
-    ("+ -", "pace: {state.pace.name}"),
     ("v", if state.page is :starting_map { "back" } else { "view start" }),
-    ("t", if state.page is :samples { "back" } else { "samples" }),
+    ("t", if state.page is :samples { "back" } else { "table" }),
   ]
 
   if not setup.is_unattended { hints.push(("q", "quit")) }
@@ -179,7 +179,7 @@ fn footer(state: Exhibit, setup: Setup) {
 
 fn key_hints(hints: [(Text, Text)]) {
   ui.row(
-    gap: 3,
+    gap: 2,
     () => for (key, action) in hints {
       ui.row(gap: 1, () => {
         ui.label(key, style: palette.bold_ink(palette.text))

@@ -22,6 +22,15 @@ test "the legend explains all five marks, in one whole row of a standard termina
   expect lines.size == 24 and lines.all(line => not line.contains("…"))
 }
 
+test "every page offers every key on a standard terminal, with the longest of each setting" {
+  var kiosk = Kiosk()
+  lines = kiosk.press(" nnnns" + each("", "v", "t")).lines()
+  expect lines[22]
+    == "c favor compact: off  n keep whole: Heron Hill  s start: Strips  +- pace: steady"
+  expect lines[23].split_text("  ").map(hint => copy hint.cut(' ').0) == ["space", "v", "t", "q"]
+  expect lines.all(line => not line.contains("…"))
+}
+
 test "a screen of any size can be drawn" (columns: u8, rows: u8) {
   _ = screen_of_size(columns, rows)
 }
@@ -229,13 +238,13 @@ test "a race that's left alone keeps its maps, and the seed's series goes on" {
   var alone = Kiosk(seed: 7, is_unattended: true), attended = Kiosk(seed: 7)
   alone.press("++")
   attended.press("++")
-  expect alone.leave(119s) + "   q quit" == attended.leave(119s)
+  expect alone.leave(119s) + "  q quit" == attended.leave(119s)
 
   // The presenter slows down just when the unattended exhibit does.
   alone.leave(1s)
   attended.leave(1s)
   attended.press("--")
-  for _ in 0..5 { expect alone.leave(1s) + "   q quit" == attended.leave(1s) }
+  for _ in 0..5 { expect alone.leave(1s) + "  q quit" == attended.leave(1s) }
   expect alone.screen().contains("in a sample of 16,006 maps") and is_moving_steadily(edit alone)
 }
 
