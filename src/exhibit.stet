@@ -14,8 +14,8 @@ pub table Pace | beat: Duration | stages_per_beat: Size {
   racing       | 150ms          | 60
 }
 
-// The walk goes on whichever page is shown.
-pub type Page = live_map | starting_map | samples
+// The walk goes on whichever page is shown. An example's page is named by its result.
+pub type Page = live_map | starting_map | example(Size) | samples
 
 // A beat is the passing of time, and an exhibit is left alone when no key has come for a while. A
 // visitor does the rest.

@@ -10,7 +10,7 @@ import ./walk { Walk }
 // `maps` has each map visited, beginning with the starting map.
 pub data Sample { title: Text, maps: List<Districts> }
 
-pub type Showing = live | start | samples
+pub type Showing = live | start | example(Size) | samples
 
 // The paces are numbered from the slowest.
 const pace_names = ["slow", "steady", "brisk", "racing"]
@@ -55,15 +55,20 @@ fn grouped(owners: [District]) -> Districts {
 pub fn Model.press(edit self, key: Char) {
   @since_last_key = 0s
   match key {
-    'x' => {}
+    'x' | '8' | '9' => {}
     ' ' => @is_paused = not @is_paused
     '+' => @pace = min(@pace + 1, racing)
     '-' => @pace = max(@pace - 1, 0)
-    'v' => @showing = if @showing is :start { :live } else { :start }
-    't' => @showing = if @showing is :samples { :live } else { :samples }
+    'v' => @toggle(:start)
+    't' => @toggle(:samples)
+    '0'..='7' => @toggle(:example(Int(key) - Int('0')))
     'c' | 'n' | 's' => @choose(key)
     else => panic("the model has no key {key}")
   }
+}
+
+fn Model.toggle(edit self, page: Showing) {
+  @showing = if @showing == page { :live } else { page }
 }
 
 fn Model.choose(edit self, key: Char) {
@@ -119,14 +124,15 @@ pub fn Model.captions(self) -> List<Text> {
   captions
 }
 
-// While two districts are merged, this is the map from before.
+// While two districts are merged, this is the map from before. The model can't tell which map is
+// an example, so there this and `shown_merge` give the live map that shows until there is one.
 pub fn Model.shown_map(self) -> Districts {
   if @showing is :start { @sample.maps[0] } else { grouped(@walk.plan.districts) }
 }
 
 // Returns what's drawn while two districts are shown merged, and none at any other time.
 pub fn Model.shown_merge(self) -> Districts? {
-  if @showing is not :live or @is_paused or @pace == racing { return none }
+  if @showing is not :live | :example(_) or @is_paused or @pace == racing { return none }
   :merged(found) = @walk.stage else return none
   grouped(@walk.plan.districts.map(own => if own == found.pair.first {
     found.pair.second

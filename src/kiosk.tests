@@ -57,6 +57,14 @@ pub fn Kiosk.wait(edit self, beats: Size) -> ignorable Text {
   screen
 }
 
+// Draws maps until the sample has this many, and returns the screen after pausing there.
+pub fn Kiosk.pause_at(edit self, maps: Size) -> ignorable Text {
+  if @state.is_paused { @press(" ") }
+  while @state.tally.map_count() < maps { @wait(1) }
+  expect @state.tally.map_count() == maps
+  @press(" ")
+}
+
 // Returns the screen after this long. As on a terminal, each timer fires just when it's due.
 pub fn Kiosk.leave(edit self, time: Duration) -> ignorable Text {
   var screen = @screen(), remaining = time

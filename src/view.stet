@@ -29,6 +29,14 @@ const keys: List<(Char, Event)> = [
   ('s', :next_start),
   ('v', :toggle_page(:starting_map)),
   ('t', :toggle_page(:samples)),
+  ('0', :toggle_page(:example(0))),
+  ('1', :toggle_page(:example(1))),
+  ('2', :toggle_page(:example(2))),
+  ('3', :toggle_page(:example(3))),
+  ('4', :toggle_page(:example(4))),
+  ('5', :toggle_page(:example(5))),
+  ('6', :toggle_page(:example(6))),
+  ('7', :toggle_page(:example(7))),
 ]
 
 // What's settled when the program starts. An unattended exhibit has nobody to look after it.
@@ -90,8 +98,12 @@ fn layout(state: Exhibit, setup: Setup, columns: Size, rows: Size) {
   centered(min(columns, map_columns + max_side_columns), () => {
     heading(state)
     ui.column(height: :fixed(map_rows), () => match state.page {
-      :live_map => map_page(state, state.walk.plan, state.visible_stage(), scale, setup.colors)
       :starting_map => map_page(state, state.start().plan, :settled, scale, setup.colors)
+      :example(seats) if state.gallery.example(seats) is some(example) =>
+        map_page(state, example.plan, :settled, scale, setup.colors)
+      // The live map stands in for an example until its result comes up.
+      :live_map | :example(_) =>
+        map_page(state, state.walk.plan, state.visible_stage(), scale, setup.colors)
       :samples => shelf_view.show(state.tally, state.shelf)
     })
 
@@ -140,6 +152,9 @@ fn heading(state: Exhibit) {
 fn narration(state: Exhibit) -> Text {
   match state.page {
     :starting_map => "This is the starting map, {state.start().name}."
+    :example(seats) if state.gallery.example(seats) is some(example) =>
+      "Map {example.number.with_commas()}, picked for result and short border."
+    :example(seats) => "So far, no map in this sample has Amber winning {seats}."
     :samples => "Samples side by side."
     :live_map if state.is_paused => "Paused."
     :live_map if state.pace is :racing => "Racing through the maps…"
@@ -171,6 +186,7 @@ fn footer(state: Exhibit, setup: Setup) {
     ("space", if state.is_paused { "resume" } else { "pause" }),
     ("v", if state.page is :starting_map { "back" } else { "view start" }),
     ("t", if state.page is :samples { "back" } else { "table" }),
+    ("0-7", "examples"),
   ]
 
   if not setup.is_unattended { hints.push(("q", "quit")) }

@@ -27,6 +27,15 @@ fn results_of(election: Election, sample: Sample) -> List<Size> {
   sample.maps.map(map => amber_wins(election, map))
 }
 
+// How many sides of blocks lie between two districts.
+fn border_of(districts: Districts) -> Int {
+  districts.sum(ids => ids.sum(id => {
+    (column, row) = (Int(geography.blocks[id].column), Int(geography.blocks[id].row))
+    beside = [geography.block_at(column + 1, row), geography.block_at(column, row + 1)]
+    beside.count(place => place is some(other) and not ids.has(other))
+  }))
+}
+
 fn leader_for(amber_lead: Int) -> Party? {
   if amber_lead > 0 { :amber } else if amber_lead < 0 { :teal } else { none }
 }
@@ -226,6 +235,16 @@ fn Visit.resize(edit self, window: (Int, Int)) {
 
 fn Visit.results(self) -> List<Size> { results_of(@election, @model.sample) }
 
+// Returns the number of the first map with the shortest border, of all those that have this result.
+fn Visit.example_number(self, seats: Size) -> Size? {
+  var candidates = List<(Int, Size)>()
+  for at, won in @results() {
+    if won == seats { candidates.push((border_of(@model.sample.maps[at]), at + 1)) }
+  }
+
+  (try candidates.min()).1
+}
+
 // Checks all that's on the screen. This follows every key, beat and change of size.
 fn Visit.look(edit self) {
   frame = @kiosk.frame()
@@ -241,27 +260,42 @@ fn Visit.look(edit self) {
     return expect_true_table(screen, [@model.sample] + @model.earlier_samples(), @election)
   }
 
-  expect screen.text.contains(" {@model.sample.title}\n")
-  expect_true_chart(screen, @results(), amber_wins(@election, @model.shown_map()))
+  if @model.showing is :example(seats) {
+    if @example_number(seats) is some(number) {
+      expect screen.text.contains("Map {number.with_commas()}, picked for result and short border.")
+      return @look_at_map(screen, seen, @model.sample.maps[number - 1], merge: none)
+    }
 
-  expect_telling_colors(seen, @model.shown_map(), @election)
+    expect screen.text.contains("no map in this sample has Amber winning {seats}.")
+  }
+
+  expect screen.text.contains("districts merge")
+    == (@model.showing is :live and @model.shown_merge() is not none)
+  @look_at_map(screen, seen, @model.shown_map(), @model.shown_merge())
+}
+
+// `merge` is what's drawn in place of `whole_map` while two of its districts are merged.
+fn Visit.look_at_map(self, screen: Screen, seen: Screen, whole_map: Districts, merge: Districts?) {
+  expect screen.text.contains(" {@model.sample.title}\n")
+  expect_true_chart(screen, @results(), amber_wins(@election, whole_map))
+
+  expect_telling_colors(seen, whole_map, @election)
 
   (map, colors) = (screen.map_of(geography), Palette.for_terminal(@support))
   expect_true_marks(map, @election, colors)
   expect_marks_explained(screen, map)
-  expect screen.text.contains("districts merge") == (@model.shown_merge() is not none)
-  if @model.shown_merge() is some(merged) {
+  if merge is some(merged) {
     // Two districts have become one, and the rest are as they were.
     expect map.districts == merged and map.districts.size == 6
-    expect map.districts.count(ids => @model.shown_map().has(ids)) == 5
+    expect map.districts.count(ids => whole_map.has(ids)) == 5
 
     // The merged pair isn't a district, so it's shown as won by nobody.
     for ids in map.districts {
-      is_merged = not @model.shown_map().has(ids)
+      is_merged = not whole_map.has(ids)
       expect (map.blocks[ids[0]][0].style.background == colors.merged) == is_merged
     }
   } else {
-    expect map.districts == @model.shown_map()
+    expect map.districts == whole_map
     expect_fair(screen, map)
     expect_true_winners(screen, map, @election, colors)
   }
@@ -296,7 +330,18 @@ table Key      | text: Str {
 
 type Columns = Int where 70 <= it <= 260
 type Rows = Int where 20 <= it <= 64
-type Action = glance | watch | step_away | leave | race | press(Key) | resize(Columns, Rows)
+type Digit = Int where 0 <= it <= 9
+
+type Action =
+  | glance
+  | watch
+  | step_away
+  | leave
+  | race
+  | press(Key)
+  | press_digit(Digit)
+  | resize(Columns, Rows)
+
 type Actions = List<Action> where it.size <= 12
 
 test "every map on the screen is fair, and the chart counts just those" (
@@ -317,6 +362,7 @@ test "every map on the screen is fair, and the chart counts just those" (
       :leave => visit.look_after(2m)
       :race => visit.press("+++")
       :press(key) => visit.press(key.text)
+      :press_digit(digit) => visit.press("{digit}")
       :resize(columns, rows) => visit.resize((columns, rows))
     }
 
@@ -361,12 +407,28 @@ test "the starting map is shown whole, with its own result, while the walk goes 
   expect visit.results().size == 11 and visit.results().any(won => won != 4)
 }
 
+test "each digit shows its result's example, in this sample and then in the next" {
+  var visit = Visit(seed: 1, election: each(Voting.all).election())
+  visit.press("++")
+  for choice in "cns".chars {
+    visit.watch(2)
+    visit.press("01234567893{choice}")
+  }
+}
+
+test "the live map merges and splits until the result that's asked for comes up" {
+  var visit = Visit(seed: 7)
+  visit.press("5")
+  visit.watch(72)
+  expect visit.example_number(5) == 24
+}
+
 test "being left alone on any page, at any pace, paused or not, loses no sample and skips no map" {
   var visit = Visit(seed: 1, is_unattended: true)
   visit.watch(2)
   visit.press("cns")
   visit.watch(4)  // This stops while two districts are merged.
-  visit.press(each("", "v", "t") + each("-", "", "+", "++") + each("", " "))
+  visit.press(each("", "v", "t", "3") + each("-", "", "+", "++") + each("", " "))
   visit.look_after(2m)
   expect visit.model.showing is :live
 

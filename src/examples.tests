@@ -1,0 +1,58 @@
+// Known maps of known seeds, as the examples show them.
+import ./exhibit_model { Model }
+import ./kiosk { Kiosk }
+import ./larkhaven
+import ./screen_reader { Districts, Screen }
+
+const geography = larkhaven.geography()
+
+// Returns the map that has this number in the sample that a seed draws after these keys.
+fn map_number(number: Size, seed: Int = 7, keys: Str = "") -> Districts {
+  var model = Model(seed)
+  for key in keys.chars { model.press(key) }
+  while model.sample.maps.size < number { model.beat() }
+  model.sample.maps[number - 1]
+}
+
+fn drawn_map(edit kiosk: Kiosk) -> Districts { Screen(kiosk.frame()).map_of(geography).districts }
+
+fn shows_example(edit kiosk: Kiosk, number: Size) -> Bool {
+  kiosk.screen().contains("Map {number}, picked for result and short border.")
+    and drawn_map(edit kiosk) == map_number(number)
+}
+
+test "a digit shows the example of its result, and then goes back to the live map" {
+  var kiosk = Kiosk(seed: 7)
+  live = kiosk.pause_at(20)
+  expect drawn_map(edit kiosk) == map_number(20)
+  expect kiosk.press("4").contains("Amber 4 ● ● ● ● ▲ ▲ ▲ 3 Teal") and shows_example(edit kiosk, 17)
+  expect Screen(kiosk.frame()).chart().filter(row => row.is_bold).map(row => row.seats) == [4]
+  expect map_number(19) != map_number(17)
+
+  wards = kiosk.press("3")
+  expect shows_example(edit kiosk, 1) and kiosk.press("89") == wards
+  expect kiosk.press("3") == live and kiosk.press("8") == live and kiosk.press("9") == live
+}
+
+test "a result that hasn't come up is shown when it does, and then at each shorter border" {
+  var kiosk = Kiosk(seed: 7)
+  kiosk.pause_at(20)
+  expect kiosk.press("5").contains("So far, no map in this sample has Amber winning 5.")
+  expect drawn_map(edit kiosk) == map_number(20)
+  expect kiosk.pause_at(22).contains("no map in this sample")
+  for (maps, number) in [(23, 23), (24, 24), (253, 24), (254, 254), (255, 255)] {
+    expect kiosk.pause_at(maps).contains("in a sample of {maps} maps")
+    expect shows_example(edit kiosk, number)
+  }
+}
+
+test "a race keeps the same examples as the steady pace" {
+  (pace, maps) = each(("++", 121), ("++", 241), ("", 111), ("", 253))
+  var kiosk = Kiosk(seed: 7)
+  kiosk.press(pace)
+  kiosk.pause_at(maps)
+  for (key, number) in [("2", 111), ("3", 1), ("4", 93), ("5", 24)] {
+    kiosk.press(key)
+    expect shows_example(edit kiosk, number)
+  }
+}
