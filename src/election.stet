@@ -36,11 +36,10 @@ spec fn Election.amber_lead(self, plan: Plan, district: Int, count: Int) -> Int 
   })
 }
 
-pub fn Election.winner(self, plan: Plan, district: District) -> Party? {
+pub fn Election.in_district(self, plan: Plan, district: District) -> Votes {
   require @by_block.size == plan.districts.size
 
-  claim (result == :amber) == (@amber_lead(plan, district, plan.districts.size) > 0)
-  claim (result == :teal) == (@amber_lead(plan, district, plan.districts.size) < 0)
+  claim result.amber - result.teal == @amber_lead(plan, district, plan.districts.size)
 
   var total = Votes {}
   for block, votes in @by_block {
@@ -51,7 +50,16 @@ pub fn Election.winner(self, plan: Plan, district: District) -> Party? {
     total.teal += votes.teal
   }
 
-  total.leader()
+  total
+}
+
+pub fn Election.winner(self, plan: Plan, district: District) -> Party? {
+  require @by_block.size == plan.districts.size
+
+  claim (result == :amber) == (@amber_lead(plan, district, plan.districts.size) > 0)
+  claim (result == :teal) == (@amber_lead(plan, district, plan.districts.size) < 0)
+
+  @in_district(plan, district).leader()
 }
 
 // Returns the winner of each district in turn.
