@@ -17,6 +17,9 @@ pub table Pace | beat: Duration | stages_per_beat: Size {
 // The walk goes on whichever page is shown. An example's page is named by its result.
 pub type Page = live_map | starting_map | example(Size) | samples
 
+// Whether the page has a single map, and so has the chart or the figures beside it.
+pub fn Page.has_one_map(self) -> Bool { self is :live_map | :starting_map | :example(_) }
+
 // A beat is the passing of time, and an exhibit is left alone when no key has come for a while. A
 // visitor does the rest.
 pub type Event =
@@ -29,6 +32,7 @@ pub type Event =
   | toggle_compact
   | next_neighborhood
   | toggle_page(Page)
+  | toggle_figures
 
 fn Event.begins_again(self) -> Bool { self is :next_start | :toggle_compact | :next_neighborhood }
 
@@ -42,6 +46,8 @@ pub type Exhibit {
   pub readonly gallery: Gallery,
   pub readonly shelf: Shelf = Shelf.new(),
   pub readonly page: Page = :live_map,
+  // Whether a map has its districts' figures beside it, in place of the chart.
+  pub readonly shows_figures: Bool = false,
   pub readonly pace: Pace = :steady,
   pub readonly is_paused: Bool = false,
 } where chosen < starts.size
@@ -129,14 +135,22 @@ pub fn Exhibit.apply(edit self, event: Event) {
 
   // An exhibit that's left alone goes back to drawing maps, in view, and nothing else changes.
   claim if event is :left_alone {
-    identical(self, Exhibit { ..old self, page: :live_map, pace: :steady, is_paused: false })
+    identical(self, Exhibit {
+      ..old self,
+      page: :live_map,
+      shows_figures: false,
+      pace: :steady,
+      is_paused: false,
+    })
   }
 
   match event {
     :beat => if not @is_paused { @advance(@pace.stages_per_beat) }
-    :left_alone => (@page, @pace, @is_paused) = (:live_map, :steady, false)
+    :left_alone => (@page, @shows_figures, @pace, @is_paused) = (:live_map, false, :steady, false)
     :toggle_pause => @is_paused = not @is_paused
     :toggle_page(page) => @page = if @page == page { :live_map } else { page }
+    :toggle_figures if @page.has_one_map() => @shows_figures = not @shows_figures
+    :toggle_figures => (@page, @shows_figures) = (:live_map, true)
     :faster => @pace = Pace.all.get(Int(@pace) + 1) else @pace
     :slower => @pace = Pace.all.get(Int(@pace) - 1) else @pace
     :next_start => @begin_again((@chosen + 1) % @starts.size, @walk.requirements)

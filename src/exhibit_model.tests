@@ -22,6 +22,7 @@ pub type Model {
   // Every sample that has ended, oldest first.
   finished: List<Sample> = [],
   pub readonly showing: Showing = :live,
+  pub readonly has_figures: Bool = false,
   walk: Walk,
   pace: Int = steady,
   is_paused: Bool = false,
@@ -62,6 +63,8 @@ pub fn Model.press(edit self, key: Char) {
     'v' => @toggle(:start)
     't' => @toggle(:samples)
     '0'..='7' => @toggle(:example(Int(key) - Int('0')))
+    'd' if @showing is :samples => (@showing, @has_figures) = (:live, true)
+    'd' => @has_figures = not @has_figures
     'c' | 'n' | 's' => @choose(key)
     else => panic("the model has no key {key}")
   }
@@ -97,7 +100,7 @@ pub fn Model.beat(edit self) {
 pub fn Model.pass_time(edit self, time: Duration) {
   @since_last_key += time
   if @is_unattended and @since_last_key >= 120s {
-    (@showing, @pace, @is_paused) = (:live, steady, false)
+    (@showing, @has_figures, @pace, @is_paused) = (:live, false, steady, false)
   }
 }
 

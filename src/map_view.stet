@@ -5,7 +5,7 @@ import ./election { Election, Party, Votes }
 import ./palette { Palette }
 import ./plan { District, Plan }
 import ./requirements { Requirements }
-import ./town { BlockId, Town }
+import ./town { Block, BlockId, Town }
 import ./walk { Stage }
 
 // How many cells it is from one block to the next.
@@ -87,6 +87,7 @@ pub data Scene {
   election: read Election,
   requirements: read Requirements,
   colors: Palette,
+  has_letters: Bool = false,
 }
 
 // Returns none for water. Two districts that have merged count as the first of them.
@@ -130,6 +131,41 @@ pub fn draw(edit frame: Frame, scene: Scene, scale: Scale) {
       }
     }
   }
+
+  if scene.has_letters { draw_letters(edit frame, scene, scale) }
+}
+
+pub fn letter(district: District) -> Text { "{Char(u8(Int('A') + district))}" }
+
+// Each goes just after a mark. That cell is inside the mark's block, so no border runs through it.
+fn draw_letters(edit frame: Frame, scene: Scene, scale: Scale) {
+  require scale.across >= 3
+
+  for district in 0..scene.plan.town.district_count {
+    block = scene.lettered_block(district)
+    column = block.column * scale.across + scale.across / 2 + 1
+    row = block.row * scale.down + scale.down / 2
+    frame.put(column, row, letter(district), palette.letter())
+  }
+}
+
+// Returns the block that's nearest the district's middle, of those that aren't shaded. It depends
+// on no other district, so a letter stays put until its own is redrawn.
+fn Scene.lettered_block(self, district: District) -> Block {
+  var members = List<(BlockId, Block)>()
+  for id, block in @plan.town.blocks {
+    if @plan.districts[id] == district { members.push((id, block)) }
+  }
+
+  (_, nearest) = members.min_by(((id, block)) => {
+    (@requirements.protects(id), members.sum(((_, other)) => squared_distance(block, other)))
+  }) else panic("a district has no blocks")
+
+  nearest
+}
+
+fn squared_distance(a: Block, b: Block) -> Int {
+  (Int(a.column) - b.column).pow(2) + (Int(a.row) - b.row).pow(2)
 }
 
 fn border_at(scene: Scene, quarters: Quarters) -> (Str, Style)? {
@@ -158,7 +194,7 @@ fn mark(votes: Votes, colors: Palette) -> (Str, Color) {
 }
 
 // The parties differ in shape, for visitors who can't tell their colors apart.
-table mark_glyph(leader: Party?, is_large: Bool) -> Str {
+pub table mark_glyph(leader: Party?, is_large: Bool) -> Str {
   some(:amber) | true  => "●"
   some(:amber) | false => "•"
   some(:teal)  | true  => "▲"

@@ -60,6 +60,9 @@ pub fn Palette.fresh_border(self) -> Style {
   }
 }
 
+// A district's letter brings its own background, so that it stands out from the marks around it.
+pub fn letter() -> Style { bold_ink(text) }
+
 pub fn ink(color: Color) -> Style { Style { color, background: paper } }
 
 pub fn bold_ink(color: Color) -> Style { Style { color, background: paper, bold: true } }

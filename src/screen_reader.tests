@@ -39,19 +39,28 @@ fn Screen.map_bounds(self) -> Bounds? {
 // The blocks of each district, with the districts in the order of their first blocks.
 pub type Districts = List<List<BlockId>>
 
-// `blocks` has the cells inside each block, without the edges that it shares with others.
-pub data DrawnMap { districts: Districts, blocks: List<List<Cell>> }
+// `blocks` has the cells inside each block, without the edges that it shares with others. A letter
+// isn't among those, but in `letters`, with the block that it's drawn in.
+pub data DrawnMap {
+  districts: Districts = [],
+  blocks: List<List<Cell>> = [],
+  letters: List<(Char, BlockId)> = [],
+}
+
+fn Cell.is_letter(self) -> Bool { @glyph is 'A'..='Z' }
 
 pub fn Screen.map_of(self, town: Town) -> DrawnMap {
   bounds = @map_bounds() else panic("there's no map in {@text}")
   across = (bounds.right - bounds.left) / town.columns
   down = (bounds.bottom - bounds.top) / town.rows
 
-  var map = DrawnMap { districts: [], blocks: [] }
+  var map = DrawnMap {}
   var owners: List<List<Size?>> = @rows.map(row => List.filled(row.size, none))
   for id, block in town.blocks {
     (left, top) = (bounds.left + block.column * across, bounds.top + block.row * down)
-    map.blocks.push(@rows[top + 1..top + down].flat_map(row => copy row[left + 1..left + across]))
+    cells = @rows[top + 1..top + down].flat_map(row => copy row[left + 1..left + across])
+    map.blocks.push(cells.filter(cell => not cell.is_letter()))
+    map.letters.extend(cells.filter(cell => cell.is_letter()).map(cell => (cell.glyph, id)))
     if owners[top + 1][left + 1] is some(district) {
       map.districts[district].push(id)
     } else {
@@ -131,6 +140,19 @@ fn text_of(cells: [Cell]) -> Text { cells.map(cell => "{cell.glyph}").join("") }
 
 fn number_in(word: Str) -> Int {
   word.replace(",", "").to_int() else panic("{word} isn't a number")
+}
+
+// `words` has all that follows the letter.
+pub data FigureRow { letter: Char, words: List<Text> }
+
+// Returns the rows of the districts' figures, each of which begins with a capital by itself.
+pub fn Screen.figures(self) -> List<FigureRow> {
+  bounds = @map_bounds() else panic("there's no map in {@text}")
+  @rows[bounds.top..bounds.bottom + 1].filter_map(row => {
+    side = row[bounds.right + 2..]
+    if not side[0].is_letter() or side[1].glyph != ' ' { return none }
+    FigureRow { letter: side[0].glyph, words: text_of(side[1..]).words().map(word => copy word) }
+  })
 }
 
 pub data TableCell { seats: Int, share: Text, is_start: Bool }

@@ -3,6 +3,7 @@ import bytes { encode_to, try_decode }
 import extra/term_ui as ui
 import ./chart_view
 import ./exhibit { Event, Exhibit }
+import ./figures_view
 import ./map_view { Scale, Scene }
 import ./palette { Palette }
 import ./plan { Plan, tolerance_percent }
@@ -29,6 +30,7 @@ const keys: List<(Char, Event)> = [
   ('s', :next_start),
   ('v', :toggle_page(:starting_map)),
   ('t', :toggle_page(:samples)),
+  ('d', :toggle_figures),
   ('0', :toggle_page(:example(0))),
   ('1', :toggle_page(:example(1))),
   ('2', :toggle_page(:example(2))),
@@ -129,6 +131,7 @@ fn map_page(state: Exhibit, plan: Plan, stage: Stage, scale: Scale, colors: Pale
     election: state.election,
     requirements: state.walk.requirements,
     colors,
+    has_letters: state.shows_figures,
   }
 
   (width, _) = scale.map_size(plan.town)
@@ -137,7 +140,11 @@ fn map_page(state: Exhibit, plan: Plan, stage: Stage, scale: Scale, colors: Pale
     ui.column(width: :fill, () => {
       result_view.show(state.election, plan)
       ui.label("")
-      chart_view.show(state.tally, state.election.amber_seats(plan), colors)
+      if state.shows_figures {
+        figures_view.show(state.election, plan)
+      } else {
+        chart_view.show(state.tally, state.election.amber_seats(plan), colors)
+      }
     })
   })
 }
@@ -187,6 +194,7 @@ fn footer(state: Exhibit, setup: Setup) {
     ("v", if state.page is :starting_map { "back" } else { "view start" }),
     ("t", if state.page is :samples { "back" } else { "table" }),
     ("0-7", "examples"),
+    ("d", if state.shows_figures and state.page.has_one_map() { "chart" } else { "figures" }),
   ]
 
   if not setup.is_unattended { hints.push(("q", "quit")) }

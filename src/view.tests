@@ -24,11 +24,11 @@ test "the legend explains all five marks, in one whole row of a standard termina
 
 test "every page offers every key on a standard terminal, with the longest of each setting" {
   var kiosk = Kiosk()
-  lines = kiosk.press(" nnnns" + each("", "v", "t", "3", "7")).lines()
+  lines = kiosk.press(" nnnns" + each("", "v", "t", "3", "7", "d")).lines()
   expect lines[22]
     == "c favor compact: off  n keep whole: Heron Hill  s start: Strips  +- pace: steady"
   expect lines[23].split_text("  ").map(hint => copy hint.cut(' ').0)
-    == ["space", "v", "t", "0-7", "q"]
+    == ["space", "v", "t", "0-7", "d", "q"]
   expect lines.all(line => not line.contains("…"))
 }
 

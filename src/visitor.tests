@@ -101,6 +101,32 @@ fn expect_true_chart(screen: Screen, results: [Size], shown: Size) {
   expect screen.text.contains("Only a sample, so not the odds")
 }
 
+fn figures_for(ids: [BlockId], election: Election) -> List<Text> {
+  residents = ids.sum(id => Int(geography.blocks[id].residents))
+  percent = (F64(residents - 3000) / 30.0).abs().to_fixed(1)
+  sign = if percent == "0.0" { "" } else if residents > 3000 { "+" } else { "-" }
+  [
+    residents.with_commas(),
+    "{sign}{percent}%",
+    ids.sum(id => Int(election.in_block(id).amber)).with_commas(),
+    ids.sum(id => Int(election.in_block(id).teal)).with_commas(),
+    ["▲", "=", "●"][amber_lead(election, ids).sign() + 1],
+  ]
+}
+
+// Each district has one letter in it, and that letter's row has the district's figures.
+fn expect_true_figures(screen: Screen, map: DrawnMap, whole_map: Districts, election: Election) {
+  rows = screen.figures()
+  expect rows.map(row => row.letter) == "ABCDEFG".char_list()
+  expect map.letters.map(((letter, _)) => letter).sorted() == "ABCDEFG".char_list()
+  for ids in whole_map {
+    [(letter, _)] = map.letters.filter(((_, id)) => ids.has(id)) else panic("not just one letter")
+    expect rows.first_where(row => row.letter == letter)?.words == figures_for(ids, election)
+  }
+
+  expect screen.chart().is_empty()
+}
+
 fn share_for(count: Size, total: Size) -> Text {
   if count == 0 { return "·" }
   if count == total { return "100%" }
@@ -276,12 +302,16 @@ fn Visit.look(edit self) {
 
 // `merge` is what's drawn in place of `whole_map` while two of its districts are merged.
 fn Visit.look_at_map(self, screen: Screen, seen: Screen, whole_map: Districts, merge: Districts?) {
-  expect screen.text.contains(" {@model.sample.title}\n")
-  expect_true_chart(screen, @results(), amber_wins(@election, whole_map))
+  (map, colors) = (screen.map_of(geography), Palette.for_terminal(@support))
+  if @model.has_figures {
+    expect_true_figures(screen, map, whole_map, @election)
+  } else {
+    expect screen.text.contains(" {@model.sample.title}\n")
+    expect_true_chart(screen, @results(), amber_wins(@election, whole_map))
+    expect map.letters.is_empty() and screen.figures().is_empty()
+  }
 
   expect_telling_colors(seen, whole_map, @election)
-
-  (map, colors) = (screen.map_of(geography), Palette.for_terminal(@support))
   expect_true_marks(map, @election, colors)
   expect_marks_explained(screen, map)
   if merge is some(merged) {
@@ -325,6 +355,7 @@ table Key      | text: Str {
   start        | "s"
   view_start   | "v"
   samples      | "t"
+  figures      | "d"
   unused       | "x"
 }
 
@@ -423,12 +454,30 @@ test "the live map merges and splits until the result that's asked for comes up"
   expect visit.example_number(5) == 24
 }
 
+test "the letters and figures follow the map at every scale, and hide no mark, border or shading" {
+  var visit = Visit(seed: 1, support: each(:ansi16, :ansi256))
+  visit.resize(each(windows))
+  visit.press("d")
+  for _ in 0..4 {
+    visit.press("n")
+    visit.watch(4)
+  }
+}
+
+test "the figures stay on among the live map, the starting map and the examples" {
+  var visit = Visit(seed: 1, election: each(Voting.all).election())
+  visit.press("d++")
+  visit.watch(2)
+  visit.press("v01234567s3tdtdvdd")
+  expect visit.model.has_figures
+}
+
 test "being left alone on any page, at any pace, paused or not, loses no sample and skips no map" {
   var visit = Visit(seed: 1, is_unattended: true)
   visit.watch(2)
   visit.press("cns")
   visit.watch(4)  // This stops while two districts are merged.
-  visit.press(each("", "v", "t", "3") + each("-", "", "+", "++") + each("", " "))
+  visit.press(each("", "v", "t", "d3") + each("-", "", "+", "++") + each("", " "))
   visit.look_after(2m)
   expect visit.model.showing is :live
 
