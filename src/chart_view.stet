@@ -6,15 +6,18 @@ import ./tally { Tally }
 
 // `current_seats` is the result of the map on the screen, whose bar is lit.
 pub fn show(tally: Tally, current_seats: Size, colors: Palette) {
-  maps = tally.map_count()
   ui.label("Districts won by Amber", style: palette.bold_ink(palette.text))
-  ui.label("in a sample of {maps.with_commas()} {if maps == 1 { "map" } else { "maps" }}")
+  ui.label("in a sample of {maps_in_words(tally.map_count())}")
   ui.label(tally.requirements.title(), style: palette.ink(palette.requirement))
   ui.canvas((edit frame) => draw_bars(edit frame, tally, current_seats, colors))
   ui.text(
     "Only a sample, so not the odds over all possible maps.",
     style: palette.ink(palette.muted),
   )
+}
+
+pub fn maps_in_words(count: Size) -> Text {
+  "{count.with_commas()} {if count == 1 { "map" } else { "maps" }}"
 }
 
 const start_marker = "start ▶"

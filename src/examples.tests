@@ -1,4 +1,4 @@
-// Known maps of known seeds, as the examples show them.
+// Known maps of known seeds, as the examples and the extremes show them.
 import ./exhibit_model { Model }
 import ./kiosk { Kiosk }
 import ./larkhaven
@@ -19,6 +19,14 @@ fn drawn_map(edit kiosk: Kiosk) -> Districts { Screen(kiosk.frame()).map_of(geog
 fn shows_example(edit kiosk: Kiosk, number: Size) -> Bool {
   kiosk.screen().contains("Map {number}, picked for result and short border.")
     and drawn_map(edit kiosk) == map_number(number)
+}
+
+// The left map and its caption come first.
+fn expect_extremes(edit kiosk: Kiosk, captions: [Str; 2], maps: [Districts; 2]) {
+  (left, right) = Screen(kiosk.frame()).halves()
+  for side, half in [left, right] {
+    expect half.text.contains(captions[side]) and half.map_of(geography).districts == maps[side]
+  }
 }
 
 test "a digit shows the example of its result, and then goes back to the live map" {
@@ -55,4 +63,34 @@ test "a race keeps the same examples as the steady pace" {
     kiosk.press(key)
     expect shows_example(edit kiosk, number)
   }
+
+  kiosk.press("e")
+  captions = ["Map 111: ● Amber 2  ▲ Teal 5", "Map 24: ● Amber 5  ▲ Teal 2"]
+  expect_extremes(edit kiosk, captions, [map_number(111), map_number(24)])
+}
+
+test "the extremes give their sample, and a new sample has only its starting map" {
+  var kiosk = Kiosk(seed: 7)
+  kiosk.press("n")
+  kiosk.pause_at(200)
+  expect kiosk.press("E").contains("Any shape, Old Town whole")
+  captions = ["Map 170: ● Amber 1  ▲ Teal 6", "Map 12: ● Amber 4  ▲ Teal 3"]
+  expect_extremes(edit kiosk, captions, [map_number(170, keys: "n"), map_number(12, keys: "n")])
+
+  screen = Screen(kiosk.frame())
+  expect screen.words_beside_maps()
+    == "A sample of 200 maps"
+      + " ◀ Fewest for Amber 11 maps had this result Most for Amber ▶ 34 maps had this result"
+      + " The votes are the same on every map"
+
+  (left, right) = screen.halves()
+  for map in [left.map_of(geography), right.map_of(geography)] {
+    expect map.blocks.count(cells => cells[0].glyph is '●' | '•' | '▲' | '▴' | '=') == 119
+    expect map.shaded == larkhaven.neighborhoods()[0].blocks
+  }
+
+  expect kiosk.press("n").contains("Only one result so far")
+  (wards, rest) = Screen(kiosk.frame()).halves()
+  expect wards.map_of(geography).districts == map_number(1) and not rest.has_map()
+  expect wards.map_of(geography).shaded == larkhaven.neighborhoods()[1].blocks
 }

@@ -15,7 +15,7 @@ pub table Pace | beat: Duration | stages_per_beat: Size {
 }
 
 // The walk goes on whichever page is shown. An example's page is named by its result.
-pub type Page = live_map | starting_map | example(Size) | samples
+pub type Page = live_map | starting_map | example(Size) | extremes | samples
 
 // Whether the page has a single map, and so has the chart or the figures beside it.
 pub fn Page.has_one_map(self) -> Bool { self is :live_map | :starting_map | :example(_) }

@@ -10,7 +10,7 @@ import ./walk { Walk }
 // `maps` has each map visited, beginning with the starting map.
 pub data Sample { title: Text, maps: List<Districts> }
 
-pub type Showing = live | start | example(Size) | samples
+pub type Showing = live | start | example(Size) | extremes | samples
 
 // The paces are numbered from the slowest.
 const pace_names = ["slow", "steady", "brisk", "racing"]
@@ -62,8 +62,9 @@ pub fn Model.press(edit self, key: Char) {
     '-' => @pace = max(@pace - 1, 0)
     'v' => @toggle(:start)
     't' => @toggle(:samples)
+    'e' => @toggle(:extremes)
     '0'..='7' => @toggle(:example(Int(key) - Int('0')))
-    'd' if @showing is :samples => (@showing, @has_figures) = (:live, true)
+    'd' if @showing is :extremes | :samples => (@showing, @has_figures) = (:live, true)
     'd' => @has_figures = not @has_figures
     'c' | 'n' | 's' => @choose(key)
     else => panic("the model has no key {key}")

@@ -23,3 +23,10 @@ pub fn Gallery.offer(edit self, plan: Plan, seats: Size, number: Size) {
 
 // Returns none if that result hasn't come up.
 pub fn Gallery.example(self, seats: Size) -> read Example? { try @by_seats.get(seats) }
+
+// Returns the examples of Amber's fewest seats and of its most, which may be the same one.
+pub fn Gallery.extremes(self) -> (Example, Example)? {
+  fewest = try @by_seats.find_where(kept => kept is not none)
+  most = try @by_seats.find_last_where(kept => kept is not none)
+  (try @by_seats[fewest], try @by_seats[most])
+}

@@ -21,6 +21,9 @@ const scales = [
   Scale { across: 3, down: 2 },
 ]
 
+// For two maps side by side. A block has room for its mark, and none for a letter.
+pub const narrow_scale = Scale { across: 2, down: 2 }
+
 // Returns the columns and rows that the map takes.
 pub fn Scale.map_size(self, town: Town) -> (Size, Size) {
   (town.columns * @across + 1, town.rows * @down + 1)

@@ -28,7 +28,7 @@ fn seat_runs(winners: [Party?]) -> List<Run> {
   ]
 }
 
-fn in_color(party: Party?, take text: Text) -> Run {
+pub fn in_color(party: Party?, take text: Text) -> Run {
   Run { text, style: palette.bold_ink(palette.bright(party)) }
 }
 

@@ -19,6 +19,27 @@ pub fn Screen.new(frame: Frame) -> Screen {
 
 pub fn Screen.cells(self) -> List<Cell> { @rows.flat_map(row => row) }
 
+// Returns the left half of the screen, and the right.
+pub fn Screen.halves(self) -> (Screen, Screen) {
+  middle = @rows[0].size / 2
+  (of_rows(@rows.map(row => copy row[..middle])), of_rows(@rows.map(row => copy row[middle..])))
+}
+
+fn of_rows(take rows: List<List<Cell>>) -> Screen {
+  Screen { text: rows.map(row => text_of(row)).join("\n"), rows }
+}
+
+pub fn Screen.has_map(self) -> Bool { @map_bounds() is not none }
+
+// Returns the words that are between two maps, or to the right of the only one, as a single line.
+pub fn Screen.words_beside_maps(self) -> Text {
+  (left, right) = @halves()
+  first = left.map_bounds() else panic("there's no map in {@text}")
+  end = left.rows[0].size + (right.map_bounds()?.left else right.rows[0].size)
+  lines = @rows[first.top..first.bottom + 1].map(row => text_of(row[first.right + 1..end]))
+  lines.join(" ").words().list().join(" ")
+}
+
 fn Cell.is_line(self) -> Bool { @glyph is '─'..='╿' }
 
 // The chart's axis is upright, so any other line is the map's.
@@ -45,6 +66,7 @@ pub data DrawnMap {
   districts: Districts = [],
   blocks: List<List<Cell>> = [],
   letters: List<(Char, BlockId)> = [],
+  shaded: List<BlockId> = [],
 }
 
 fn Cell.is_letter(self) -> Bool { @glyph is 'A'..='Z' }
@@ -61,6 +83,15 @@ pub fn Screen.map_of(self, town: Town) -> DrawnMap {
     cells = @rows[top + 1..top + down].flat_map(row => copy row[left + 1..left + across])
     map.blocks.push(cells.filter(cell => not cell.is_letter()))
     map.letters.extend(cells.filter(cell => cell.is_letter()).map(cell => (cell.glyph, id)))
+
+    // A block that has room only for its mark shows its shading on its edges.
+    ground = if cells.size > 1 {
+      cells
+    } else {
+      @rows[top..top + down + 1].flat_map(row => copy row[left..left + across + 1])
+    }
+
+    if ground.any(cell => cell.glyph == '░') { map.shaded.push(id) }
     if owners[top + 1][left + 1] is some(district) {
       map.districts[district].push(id)
     } else {

@@ -3,6 +3,7 @@ import bytes { encode_to, try_decode }
 import extra/term_ui as ui
 import ./chart_view
 import ./exhibit { Event, Exhibit }
+import ./extremes_view
 import ./figures_view
 import ./map_view { Scale, Scene }
 import ./palette { Palette }
@@ -30,6 +31,7 @@ const keys: List<(Char, Event)> = [
   ('s', :next_start),
   ('v', :toggle_page(:starting_map)),
   ('t', :toggle_page(:samples)),
+  ('e', :toggle_page(:extremes)),
   ('d', :toggle_figures),
   ('0', :toggle_page(:example(0))),
   ('1', :toggle_page(:example(1))),
@@ -91,21 +93,35 @@ fn is_typed(key: Char) -> Bool {
 fn layout(state: Exhibit, setup: Setup, columns: Size, rows: Size) {
   town = state.walk.plan.town
   side_columns = max(min_side_columns, columns / 3)
-  scale = map_view.largest_scale(town, columns - side_columns, rows - other_rows) else {
+  single_scale = map_view.largest_scale(town, columns - side_columns, rows - other_rows) else {
     way_out = if setup.is_unattended { "" } else { ", or press q to quit" }
     return ui.text("Please make the window at least 80 by 24{way_out}.")
   }
 
+  is_extremes = state.page is :extremes
+  scale = if is_extremes {
+    extremes_view.largest_scale(town, columns, rows - other_rows)
+  } else {
+    single_scale
+  }
+
   (map_columns, map_rows) = scale.map_size(town)
-  centered(min(columns, map_columns + max_side_columns), () => {
+  (max_width, page_rows) = if is_extremes {
+    (extremes_view.max_width(map_columns), map_rows + 1)
+  } else {
+    (map_columns + max_side_columns, map_rows)
+  }
+
+  centered(min(columns, max_width), () => {
     heading(state)
-    ui.column(height: :fixed(map_rows), () => match state.page {
+    ui.column(height: :fixed(page_rows), () => match state.page {
       :starting_map => map_page(state, state.start().plan, :settled, scale, setup.colors)
       :example(seats) if state.gallery.example(seats) is some(example) =>
         map_page(state, example.plan, :settled, scale, setup.colors)
       // The live map stands in for an example until its result comes up.
       :live_map | :example(_) =>
         map_page(state, state.walk.plan, state.visible_stage(), scale, setup.colors)
+      :extremes => extremes_view.show(state, scale, setup.colors)
       :samples => shelf_view.show(state.tally, state.shelf)
     })
 
@@ -162,6 +178,7 @@ fn narration(state: Exhibit) -> Text {
     :example(seats) if state.gallery.example(seats) is some(example) =>
       "Map {example.number.with_commas()}, picked for result and short border."
     :example(seats) => "So far, no map in this sample has Amber winning {seats}."
+    :extremes => "Extremes under \"{state.tally.requirements.title()}\"."
     :samples => "Samples side by side."
     :live_map if state.is_paused => "Paused."
     :live_map if state.pace is :racing => "Racing through the maps…"
@@ -177,10 +194,15 @@ fn footer(state: Exhibit, setup: Setup) {
   muted = palette.ink(palette.muted)
   legend = "Who leads each block of Larkhaven: ● ▲ by a lot, • ▴ by a little. = is a tie."
   ui.label(if state.page is :samples { "" } else { legend }, style: muted)
-  ui.label(
-    "Lines ignore votes. Districts stay connected and within {tolerance_percent}% of equal population.",
-    style: muted,
-  )
+
+  // On the extremes, the captions have taken this line's room.
+  if state.page is not :extremes {
+    ui.label(
+      "Lines ignore votes. Districts stay connected and within {tolerance_percent}% of equal population.",
+      style: muted,
+    )
+  }
+
   requirements = state.walk.requirements
   key_hints([
     ("c", "favor compact: {if requirements.favors_compact { "on" } else { "off" }}"),
@@ -194,6 +216,7 @@ fn footer(state: Exhibit, setup: Setup) {
     ("v", if state.page is :starting_map { "back" } else { "view start" }),
     ("t", if state.page is :samples { "back" } else { "table" }),
     ("0-7", "examples"),
+    ("e", if state.page is :extremes { "back" } else { "extremes" }),
     ("d", if state.shows_figures and state.page.has_one_map() { "chart" } else { "figures" }),
   ]
 

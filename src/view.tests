@@ -24,11 +24,11 @@ test "the legend explains all five marks, in one whole row of a standard termina
 
 test "every page offers every key on a standard terminal, with the longest of each setting" {
   var kiosk = Kiosk()
-  lines = kiosk.press(" nnnns" + each("", "v", "t", "3", "7", "d")).lines()
+  lines = kiosk.press(" nnnns" + each("", "v", "t", "3", "7", "d", "e")).lines()
   expect lines[22]
     == "c favor compact: off  n keep whole: Heron Hill  s start: Strips  +- pace: steady"
   expect lines[23].split_text("  ").map(hint => copy hint.cut(' ').0)
-    == ["space", "v", "t", "0-7", "d", "q"]
+    == ["space", "v", "t", "0-7", "e", "d", "q"]
   expect lines.all(line => not line.contains("…"))
 }
 
@@ -167,7 +167,7 @@ test "a wide screen leaves a third of its columns for the chart" {
 test "q quits and is offered on every page, at any size, unless the exhibit is unattended" {
   is_unattended = each(false, true)
   var kiosk = Kiosk(each(79, 80), 24, is_unattended: is_unattended)
-  screen = kiosk.press(each("", " ", "v", "t", "3"))
+  screen = kiosk.press(each("", " ", "v", "t", "3", "e"))
   expect screen.contains("quit") == not is_unattended
   expect kiosk.press(each("q", "Q")) == screen and kiosk.has_quit() == not is_unattended
 }

@@ -72,12 +72,13 @@ fn expect_true_winners(screen: Screen, map: DrawnMap, election: Election, colors
   (amber, teal) = (leads.count(lead => lead > 0), leads.count(lead => lead < 0))
   seats = "● ".repeat(amber) + "= ".repeat(7 - amber - teal) + "▲ ".repeat(teal)
   expect screen.text.contains("Amber {amber} {seats}{teal} Teal")
+  expect_true_fills(map, election, colors)
+}
 
-  for district, lead in leads {
-    fill = colors.fill(leader_for(lead))
-    expect map.districts[district].all(
-      id => map.blocks[id].all(cell => cell.style.background == fill)
-    )
+fn expect_true_fills(map: DrawnMap, election: Election, colors: Palette) {
+  for ids in map.districts {
+    fill = colors.fill(leader_for(amber_lead(election, ids)))
+    expect ids.all(id => map.blocks[id].all(cell => cell.style.background == fill))
   }
 }
 
@@ -153,7 +154,8 @@ fn expect_true_table(screen: Screen, samples: [Sample], election: Election) {
 }
 
 fn expect_fair(screen: Screen, map: DrawnMap) {
-  expect map.districts.size == 7 and screen.text.contains("within 5% of equal population")
+  expect map.districts.size == 7
+  expect screen.text.contains("within 5% of equal population") or screen.text.contains("Extremes")
   expect map.districts.all(
     ids => 2850 <= ids.sum(id => Int(geography.blocks[id].residents)) <= 3150
   )
@@ -162,9 +164,7 @@ fn expect_fair(screen: Screen, map: DrawnMap) {
     .filter(neighborhood => screen.text.contains("keep whole: {neighborhood.name}"))
     .flat_map(neighborhood => neighborhood.blocks)
   expect map.districts.any(ids => required.all(id => ids.has(id)))
-  for id, cells in map.blocks {
-    expect cells.any(cell => cell.glyph == '░') == required.has(id)
-  }
+  expect map.shaded == required
 }
 
 // What differs in meaning has to differ in color on the terminal too, whichever colors those are.
@@ -286,6 +286,7 @@ fn Visit.look(edit self) {
     return expect_true_table(screen, [@model.sample] + @model.earlier_samples(), @election)
   }
 
+  if @model.showing is :extremes { return @look_at_extremes(screen) }
   if @model.showing is :example(seats) {
     if @example_number(seats) is some(number) {
       expect screen.text.contains("Map {number.with_commas()}, picked for result and short border.")
@@ -298,6 +299,43 @@ fn Visit.look(edit self) {
   expect screen.text.contains("districts merge")
     == (@model.showing is :live and @model.shown_merge() is not none)
   @look_at_map(screen, seen, @model.shown_map(), @model.shown_merge())
+}
+
+fn Visit.look_at_extremes(self, screen: Screen) {
+  results = @results()
+  (some(fewest), some(most)) = (results.min(), results.max()) else panic("the sample is empty")
+  fewest_maps = "{in_words(results.count(won => won == fewest))} had this result"
+  most_maps = "{in_words(results.count(won => won == most))} had this result"
+  notes = if fewest == most {
+    "◀ Only one result so far {fewest_maps}"
+  } else {
+    "◀ Fewest for Amber {fewest_maps} Most for Amber ▶ {most_maps}"
+  }
+
+  expect screen.words_beside_maps()
+    == "A sample of {in_words(results.size)} {notes} The votes are the same on every map"
+  expect screen.text.contains("Extremes under \"{@model.sample.title}\".")
+
+  (left, right) = screen.halves()
+  @look_at_extreme(screen, left, fewest)
+  if fewest == most { expect not right.has_map() } else { @look_at_extreme(screen, right, most) }
+}
+
+fn in_words(maps: Size) -> Text {
+  if maps == 1 { "1 map" } else { "{maps.with_commas()} maps" }
+}
+
+fn Visit.look_at_extreme(self, screen: Screen, half: Screen, seats: Size) {
+  number = @example_number(seats) else panic("no map has that result")
+  (map, colors) = (half.map_of(geography), Palette.for_terminal(@support))
+  expect map.districts == @model.sample.maps[number - 1] and map.letters.is_empty()
+
+  teal = map.districts.count(ids => amber_lead(@election, ids) < 0)
+  expect half.text.contains("Map {number.with_commas()}: ● Amber {seats}  ▲ Teal {teal}")
+  expect_true_marks(map, @election, colors)
+  expect_marks_explained(screen, map)
+  expect_true_fills(map, @election, colors)
+  expect_fair(screen, map)
 }
 
 // `merge` is what's drawn in place of `whole_map` while two of its districts are merged.
@@ -355,6 +393,7 @@ table Key      | text: Str {
   start        | "s"
   view_start   | "v"
   samples      | "t"
+  extremes     | "e"
   figures      | "d"
   unused       | "x"
 }
@@ -468,8 +507,40 @@ test "the figures stay on among the live map, the starting map and the examples"
   var visit = Visit(seed: 1, election: each(Voting.all).election())
   visit.press("d++")
   visit.watch(2)
-  visit.press("v01234567s3tdtdvdd")
+  visit.press("v01234567s3tdtdededeevdd")
   expect visit.model.has_figures
+}
+
+test "the extremes can be read in any window, and their maps grow with it" {
+  (window, cells) = each(
+    ((80, 24), 1),
+    ((111, 60), 1),
+    ((112, 24), 2),
+    ((144, 24), 3),
+    ((176, 33), 8),
+    ((208, 33), 10),
+    ((272, 42), 21),
+    ((336, 51), 36),
+  )
+  var visit = Visit(seed: 1, support: each(:ansi16, :ansi256))
+  visit.resize(window)
+  visit.press("ne++")
+  visit.watch(2)
+
+  (left, right) = Screen(visit.kiosk.frame()).halves()
+  expect [left, right].all(half => half.map_of(geography).blocks[0].size == cells)
+}
+
+test "the extremes follow the sample as it grows, and stay up for the next one" {
+  var visit = Visit(seed: 1, election: each(Voting.all).election())
+  visit.press("e++")
+  for choice in "cnnnns".chars {
+    visit.watch(2)
+    visit.press("{choice}")
+  }
+
+  visit.press("e")
+  expect visit.model.showing is :live
 }
 
 test "being left alone on any page, at any pace, paused or not, loses no sample and skips no map" {
@@ -477,7 +548,7 @@ test "being left alone on any page, at any pace, paused or not, loses no sample 
   visit.watch(2)
   visit.press("cns")
   visit.watch(4)  // This stops while two districts are merged.
-  visit.press(each("", "v", "t", "d3") + each("-", "", "+", "++") + each("", " "))
+  visit.press(each("", "v", "t", "d3", "de") + each("-", "", "+", "++") + each("", " "))
   visit.look_after(2m)
   expect visit.model.showing is :live
 

@@ -1,0 +1,87 @@
+// The examples on which Amber wins its fewest districts and its most, side by side.
+import extra/term_ui as ui
+import extra/tui { Run }
+import ./chart_view { maps_in_words }
+import ./election { Election }
+import ./exhibit { Exhibit }
+import ./gallery { Example }
+import ./map_view { Scale, Scene }
+import ./palette { Palette }
+import ./result_view { in_color }
+import ./tally { Tally }
+import ./town { Town }
+
+// The columns between the maps, with a blank one on each side of the words there.
+const min_middle_columns = 14
+const max_middle_columns = 32
+
+// The narrow scale fits any window that has room for a single map.
+pub fn largest_scale(town: Town, columns: Int, rows: Int) -> Scale {
+  map_view.largest_scale(town, (columns - min_middle_columns) / 2, rows) else map_view.narrow_scale
+}
+
+pub fn max_width(map_columns: Size) -> Size { 2 * map_columns + max_middle_columns }
+
+// It takes one row more than its maps do, for their captions.
+pub fn show(state: Exhibit, scale: Scale, colors: Palette) {
+  (fewest, most) = state.gallery.extremes() else panic("the starting map isn't an example")
+  has_two = fewest.seats != most.seats
+  align: ui.Align = if has_two { :center } else { :left }
+  ui.row(height: :fill, gap: 1, () => {
+    example_map(state, fewest, scale, colors)
+    ui.column(width: :fill, () => {
+      ui.text("A sample of {maps_in_words(state.tally.map_count())}", align: align)
+      ui.spacer()
+      if has_two {
+        result_note("◀ Fewest for Amber", state.tally, fewest, :left)
+        ui.spacer()
+        result_note("Most for Amber ▶", state.tally, most, :right)
+      } else {
+        result_note("◀ Only one result so far", state.tally, fewest, :left)
+      }
+
+      ui.spacer()
+      ui.text(
+        "The votes are the same on every map",
+        style: palette.ink(palette.muted),
+        align: align,
+      )
+    })
+
+    if has_two { example_map(state, most, scale, colors) }
+  })
+
+  ui.row(() => {
+    caption(state.election, fewest, :left)
+    if has_two { caption(state.election, most, :right) }
+  })
+}
+
+fn example_map(state: Exhibit, example: Example, scale: Scale, colors: Palette) {
+  scene = Scene {
+    plan: example.plan,
+    stage: :settled,
+    election: state.election,
+    requirements: state.walk.requirements,
+    colors,
+  }
+
+  (width, _) = scale.map_size(example.plan.town)
+  ui.canvas(width: :fixed(width), (edit frame) => map_view.draw(edit frame, scene, scale))
+}
+
+fn result_note(title: Str, tally: Tally, example: Example, align: ui.Align) {
+  ui.text(title, style: palette.bold_ink(palette.text), align: align)
+  ui.text("{maps_in_words(tally.counts[example.seats])} had this result", align: align)
+}
+
+fn caption(election: Election, example: Example, align: ui.Align) {
+  teal_seats = election.winners(example.plan).count(winner => winner == :teal)
+  runs: List<Run> = [
+    in_color(none, "Map {example.number.with_commas()}: "),
+    in_color(:amber, "● Amber {example.seats}  "),
+    in_color(:teal, "▲ Teal {teal_seats}"),
+  ]
+
+  ui.styled_text(runs, wraps: false, align: align, width: :fill)
+}
