@@ -94,3 +94,50 @@ test "the extremes give their sample, and a new sample has only its starting map
   expect wards.map_of(geography).districts == map_number(1) and not rest.has_map()
   expect wards.map_of(geography).shaded == larkhaven.neighborhoods()[1].blocks
 }
+
+test "an unattended exhibit goes back to the live map and the chart, and keeps its examples" {
+  var kiosk = Kiosk(seed: 7, is_unattended: true)
+  kiosk.pause_at(200)
+
+  // The pause can come at any stage of a redraw. From the earliest, the next map takes 1.05 s.
+  (stages, maps) = each((0, 200), (1, 201), (2, 201))
+  kiosk.press(" ")
+  kiosk.wait(stages)
+  example = kiosk.press(" d2")
+  expect shows_example(edit kiosk, 111) and Screen(kiosk.frame()).figures().size == 7
+  expect kiosk.leave(119s) == example
+
+  expect kiosk.leave(2s).contains("in a sample of {maps} maps")
+  screen = Screen(kiosk.frame())
+  expect screen.figures().is_empty() and screen.map_of(geography).letters.is_empty()
+  expect kiosk.leave(50ms).contains("in a sample of 201 maps")
+  expect kiosk.press(" ").contains("Paused.") and drawn_map(edit kiosk) == map_number(201)
+
+  kiosk.press("2")
+  expect shows_example(edit kiosk, 111)
+}
+
+test "looking at examples and figures changes no map that's drawn or counted" {
+  set_time_limit(120s)
+  var untouched = Kiosk(seed: 3), busy = Kiosk(seed: 3)
+  keys = "0123e4d56dedd789".char_list()
+  for redraw in 0..299 {
+    for stage in 0..3 {
+      busy.press("{keys[(3 * redraw + stage) % keys.size]}")
+      busy.wait(1)
+    }
+
+    // From any page, these keys lead to the live map and the chart.
+    var glance = copy busy
+    expect glance.press("tdd") == untouched.wait(3)
+  }
+
+  busy.press("tdd")
+  var both = [untouched, busy]
+  for edit kiosk in both {
+    expect Screen(kiosk.frame()).chart().map(row => row.count) == [0, 0, 10, 120, 121, 47, 2, 0]
+    kiosk.press("e")
+    captions = ["Map 26: ● Amber 2  ▲ Teal 5", "Map 59: ● Amber 6  ▲ Teal 1"]
+    expect_extremes(edit kiosk, captions, [map_number(26, seed: 3), map_number(59, seed: 3)])
+  }
+}

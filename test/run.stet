@@ -36,7 +36,13 @@ fn main() {
   terminal.add("cn++".bytes)
   wait_for(terminal, edit screen, "Compact, Old Town whole")
   wait_for(terminal, edit screen, "in a sample of 1,")
-  terminal.add(" ".bytes)
+  terminal.add("e".bytes)
+  wait_for(terminal, edit screen, "Fewest for")
+  terminal.add("d".bytes)
+  wait_for(terminal, edit screen, "The districts of this map")
+  terminal.add("3".bytes)
+  wait_for(terminal, edit screen, "picked for result and short border")
+  terminal.add("3 ".bytes)
   wait_for(terminal, edit screen, "Paused")
   terminal.add("q".bytes)
 
