@@ -1,7 +1,7 @@
 // The state of the exhibit, and what a visitor can do to it. It knows nothing about the screen.
 import ./election { Election }
-import ./gallery { Gallery }
-import ./plan { StartingMap }
+import ./gallery { Example, Gallery, gives_way }
+import ./plan { Plan, StartingMap }
 import ./requirements { Neighborhood, Requirements }
 import ./shelf { Shelf }
 import ./tally { Tally }
@@ -68,6 +68,59 @@ pub type Exhibit {
   // The chart names the requirements that its maps were drawn under.
   claim @tally.requirements == @walk.requirements
 
+  // Each result that has come up in this walk has an example, and it's the right one.
+  claim @gallery.by_seats.size == @walk.plan.town.district_count + 1
+  claim every seats, kept in @gallery.by_seats {
+    is_right_example(kept, seats, @walk.visited, @election)
+  }
+
+spec fn has_result(plan: Plan, seats: Int, election: Election) -> Bool {
+  election.amber_majorities(plan, plan.town.district_count) == seats
+}
+
+// An example is the visited map that has its number, and it has its result. No other map with that
+// result has a shorter border, and no earlier one has a border that's as short.
+spec fn is_right_example(kept: Example?, seats: Int, visited: [Plan], election: Election) -> Bool {
+  opaque
+
+  example = kept else return every plan in visited { not has_result(plan, seats, election) }
+  1 <= example.number <= visited.size
+    and identical(example.plan, visited[example.number - 1])
+    and example.seats == seats
+    and has_result(example.plan, seats, election)
+    and every at, plan in visited {
+      if has_result(plan, seats, election) {
+        if at < example.number - 1 {
+          plan.border() > example.plan.border()
+        } else {
+          plan.border() >= example.plan.border()
+        }
+      }
+    }
+}
+
+// What a gallery does with one more map keeps each example right.
+proof fn stays_right(
+  before: Example?,
+  after: Example?,
+  seats: Int,
+  visited: [Plan],
+  plan: Plan,
+  election: Election,
+) {
+  require is_right_example(before, seats, visited, election)
+  require if has_result(plan, seats, election) and gives_way(before, plan) {
+    after is some(example)
+      and identical(example.plan, plan)
+      and example.seats == seats
+      and example.number == visited.size + 1
+  } else {
+    identical(after, before)
+  }
+
+  claim is_right_example(after, seats, visited + [plan], election)
+}
+
 pub fn Exhibit.new(
   take starts: List<StartingMap>,
   take neighborhoods: List<Neighborhood>,
@@ -95,6 +148,24 @@ fn first_gallery(walk: Walk, election: Election) -> Gallery {
 }
 
 pub fn Exhibit.start(self) -> read StartingMap { @starts[@chosen] }
+
+// Returns the examples of Amber's fewest seats and of its most, which may be the same one.
+pub fn Exhibit.extremes(self) -> (Example, Example) {
+  claim is_right_example(result.0, result.0.seats, @walk.visited, @election)
+  claim is_right_example(result.1, result.1.seats, @walk.visited, @election)
+
+  // No map of the sample is beyond them.
+  claim every plan in @walk.visited {
+    result.0.seats <= @election.amber_majorities(plan, plan.town.district_count) <= result.1.seats
+  }
+
+  prove every plan in @walk.visited {
+    @gallery.by_seats.get(@election.amber_majorities(plan, plan.town.district_count))
+      is some(some(_))
+  }
+
+  @gallery.extremes() else panic("the starting map's result has no example")
+}
 
 // A pause always shows a whole plan. So does racing, where the stages would only flicker.
 pub fn Exhibit.visible_stage(self) -> Stage {
@@ -131,6 +202,33 @@ pub fn Exhibit.apply(edit self, event: Event) {
   claim every earlier in old @shelf.tallies { @shelf.has_as_large_as(earlier) }
   claim if event.begins_again() and old @walk.visited.size > 1 {
     @shelf.has_as_large_as(old @tally)
+  }
+
+  // Turning to a page, or to the figures, changes nothing but what's shown.
+  claim if event is :toggle_page(_) | :toggle_figures {
+    identical(self, Exhibit { ..old self, page: @page, shows_figures: @shows_figures })
+  }
+
+  // The rest of what leads to later maps follows from the event, and never from the votes. With
+  // these, the proofs that compare two exhibits needn't look at the code below.
+  claim identical(@starts, old @starts) and @neighborhoods == old @neighborhoods
+  claim @chosen == if event is :next_start { (old @chosen + 1) % @starts.size } else { old @chosen }
+  claim @pace == match event {
+    :faster => Pace.all.get(Int(old @pace) + 1) else old @pace
+    :slower => Pace.all.get(Int(old @pace) - 1) else old @pace
+    :left_alone => Pace.steady
+    else => old @pace
+  }
+
+  claim @is_paused == (event is not :left_alone and (event is :toggle_pause) != old @is_paused)
+  claim if event is :next_neighborhood {
+    @walk.requirements.kept_whole == (old self).next_neighborhood()
+  }
+
+  claim if event.begins_again() {
+    identical(@walk, restarted(old @walk, @start().plan, @walk.requirements))
+  } else {
+    @walk.seed == old @walk.seed
   }
 
   // An exhibit that's left alone goes back to drawing maps, in view, and nothing else changes.
@@ -172,14 +270,22 @@ fn Exhibit.next_neighborhood(self) -> Neighborhood? {
 
 fn Exhibit.advance(edit self, stages: Size) {
   claim identical(@walk, (old @walk).after(stages))
+  claim @walk.seed == old @walk.seed and @walk.requirements == old @walk.requirements
 
   for done in 0..stages {
     invariant identical(@walk, (old @walk).after(done))
 
+    spec earlier = @walk.visited
+    spec before = @gallery.by_seats
     if not @walk.advance() { continue }
     seats = @election.amber_seats(@walk.plan)
     @tally.add(seats)
     @gallery.offer(@walk.plan, seats, number: @tally.map_count())
+    prove every at, kept in @gallery.by_seats {
+      is_right_example(kept, at, @walk.visited, @election)
+    } by {
+      stays_right(before[at], kept, at, earlier, @walk.plan, @election)
+    }
   }
 }
 
@@ -191,6 +297,11 @@ fn Exhibit.begin_again(edit self, start: Size, requirements: Requirements) {
   @walk.restart(@starts[start].plan, requirements)
   @tally = first_tally(@walk, @election)
   @gallery = first_gallery(@walk, @election)
+}
+
+fn restarted(take walk: Walk, start: Plan, requirements: Requirements) -> Walk {
+  walk.restart(start, requirements)
+  walk
 }
 
 // Votes never influence where lines are drawn. Two exhibits that are set up alike, apart from their
@@ -212,6 +323,11 @@ pub fn votes_change_no_run(
 
     one.apply(event)
     other.apply(event)
+    prove one.chosen == other.chosen
+    prove one.pace == other.pace and one.is_paused == other.is_paused
+    prove one.walk.requirements.favors_compact == other.walk.requirements.favors_compact
+    prove one.walk.requirements.kept_whole == other.walk.requirements.kept_whole
+    prove identical(one.walk, other.walk)
   }
 
   proof_only(identical(one.walk, other.walk))
@@ -257,8 +373,18 @@ pub fn timing_changes_no_walk(
   for event in earlier {
     invariant agree_apart_from_time(watched, hurried)
 
+    spec earlier_walk = watched.walk
     watched.apply(event)
-    if event.begins_again() { hurried.apply(event) }
+    if event.begins_again() {
+      hurried.apply(event)
+      prove watched.chosen == hurried.chosen
+      prove watched.walk.requirements.favors_compact == hurried.walk.requirements.favors_compact
+      prove watched.walk.requirements.kept_whole == hurried.walk.requirements.kept_whole
+      prove watched.walk.seed == hurried.walk.seed
+    } else {
+      prove watched.walk.seed == earlier_walk.seed
+      prove watched.walk.requirements == earlier_walk.requirements
+    }
   }
 
   watched.apply(choice)

@@ -24,7 +24,7 @@ pub fn max_width(map_columns: Size) -> Size { 2 * map_columns + max_middle_colum
 
 // It takes one row more than its maps do, for their captions.
 pub fn show(state: Exhibit, scale: Scale, colors: Palette) {
-  (fewest, most) = state.gallery.extremes() else panic("the starting map isn't an example")
+  (fewest, most) = state.extremes()
   has_two = fewest.seats != most.seats
   align: ui.Align = if has_two { :center } else { :left }
   ui.row(height: :fill, gap: 1, () => {

@@ -17,15 +17,43 @@ pub fn Gallery.new(district_count: DistrictCount) -> Gallery {
 pub fn Gallery.offer(edit self, plan: Plan, seats: Size, number: Size) {
   require seats < @by_seats.size
 
+  claim @by_seats.size == old @by_seats.size
+  claim every at, kept in @by_seats {
+    if at == seats and gives_way((old @by_seats)[at], plan) {
+      identical(kept, Example { plan, seats, number })
+    } else {
+      identical(kept, (old @by_seats)[at])
+    }
+  }
+
   if @by_seats[seats] is some(kept) and kept.plan.border_length() <= plan.border_length() { return }
   @by_seats[seats] = Example { plan, seats, number }
 }
 
-// Returns none if that result hasn't come up.
-pub fn Gallery.example(self, seats: Size) -> read Example? { try @by_seats.get(seats) }
+pub spec fn gives_way(kept: Example?, plan: Plan) -> Bool {
+  example = kept else return true
+  plan.border() < example.plan.border()
+}
 
-// Returns the examples of Amber's fewest seats and of its most, which may be the same one.
+// Returns none if that result hasn't come up.
+pub fn Gallery.example(self, seats: Size) -> read Example? {
+  claim if seats < @by_seats.size { identical(result, @by_seats[seats]) } else { result is none }
+
+  try @by_seats.get(seats)
+}
+
+// Returns the first example and the last, in order of seats.
 pub fn Gallery.extremes(self) -> (Example, Example)? {
+  claim if result is some((first, last)) {
+    any low in 0..@by_seats.size {
+      any high in 0..@by_seats.size {
+        identical(@by_seats[low], first)
+          and identical(@by_seats[high], last)
+          and every seats, kept in @by_seats { kept is none or low <= seats <= high }
+      }
+    }
+  }
+
   fewest = try @by_seats.find_where(kept => kept is not none)
   most = try @by_seats.find_last_where(kept => kept is not none)
   (try @by_seats[fewest], try @by_seats[most])

@@ -1,6 +1,6 @@
 // A plan divides a town into districts. Any code may propose one, but a Plan can only come from the
 // check in this module, so every Plan keeps the rules below.
-import ./town { BlockId, Town }
+import ./town { BlockId, Town, ids_touching }
 
 // Districts are numbered from 0.
 pub type District = Size
@@ -117,10 +117,24 @@ fn residents_of(town: Town, districts: [District], district: District) -> Int {
   total
 }
 
+// How many sides of blocks lie between different districts, among the town's first `count` blocks.
+spec fn Plan.border_among(self, count: Int) -> Int {
+  range_list(0, count).sum(block => {
+    ids_touching(@town.blocks, @town.blocks[block], @town.blocks.size)
+      .count(other => other < block and @districts.get(other) != @districts.get(block))
+  })
+}
+
+pub spec fn Plan.border(self) -> Int { @border_among(@districts.size) }
+
 // How many sides of blocks lie between different districts. Shores don't count.
 pub fn Plan.border_length(self) -> Int {
+  claim result == @border()
+
   var length = 0
   for block, neighbors in @town.neighbors {
+    invariant length == @border_among(block)
+
     length += neighbors.count(other => other < block and @districts[other] != @districts[block])
   }
 

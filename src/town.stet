@@ -38,6 +38,16 @@ pub type Town {
     }
   }
 
+  // No neighbor is left out, or listed twice.
+  claim every id, others in @neighbors {
+    others == ids_touching(@blocks, @blocks[id], @blocks.size)
+  }
+
+// Those of the first `count` blocks that share a side with this one.
+pub spec fn ids_touching(blocks: [Block], block: Block, count: Int) -> [Int] {
+  range_list(0, count).filter(id => blocks.get(id) is some(other) and share_a_side(block, other))
+}
+
 pub spec fn Town.are_neighbors(self, a: Int, b: Int) -> Bool {
   0 <= a < @blocks.size and 0 <= b < @blocks.size and share_a_side(@blocks[a], @blocks[b])
 }
@@ -80,6 +90,7 @@ fn number_in(word: Str) -> Int {
 
 fn blocks_touching(blocks: [Block], block: Block) -> List<BlockId> {
   claim every id in result { id < blocks.size and share_a_side(block, blocks[id]) }
+  claim result == ids_touching(blocks, block, blocks.size)
 
   var ids = List<BlockId>()
   for id, other in blocks {
