@@ -22,7 +22,26 @@ pub fn Election.new(take by_block: List<Votes>) -> Election { Election { by_bloc
 pub fn Election.in_block(self, block: BlockId) -> Votes { @by_block[block] }
 
 pub fn Election.in_town(self) -> Votes {
+  claim result.amber == @cast_in_town(:amber)
+  claim result.teal == @cast_in_town(:teal)
+
   Votes { amber: @by_block.sum(votes => votes.amber), teal: @by_block.sum(votes => votes.teal) }
+}
+
+// A party's votes on one block.
+pub spec fn Election.cast(self, party: Party, block: Int) -> Int {
+  votes = @by_block.get(block) else return 0
+  if party is :amber { votes.amber } else { votes.teal }
+}
+
+pub spec fn Election.cast_in_town(self, party: Party) -> Int {
+  range_list(0, @by_block.size).sum(block => @cast(party, block))
+}
+
+// A party's votes in a district, among the town's first `count` blocks.
+pub spec fn Election.cast_among(self, party: Party, plan: Plan, district: Int, count: Int) -> Int {
+  range_list(0, count)
+    .sum(block => if plan.districts.get(block) == district { @cast(party, block) } else { 0 })
 }
 
 // How many more votes Amber has than Teal in a district, among the town's first `count` blocks.
@@ -39,10 +58,14 @@ spec fn Election.amber_lead(self, plan: Plan, district: Int, count: Int) -> Int 
 pub fn Election.in_district(self, plan: Plan, district: District) -> Votes {
   require @by_block.size == plan.districts.size
 
+  claim result.amber == @cast_among(:amber, plan, district, plan.districts.size)
+  claim result.teal == @cast_among(:teal, plan, district, plan.districts.size)
   claim result.amber - result.teal == @amber_lead(plan, district, plan.districts.size)
 
   var total = Votes {}
   for block, votes in @by_block {
+    invariant total.amber == @cast_among(:amber, plan, district, block)
+    invariant total.teal == @cast_among(:teal, plan, district, block)
     invariant total.amber - total.teal == @amber_lead(plan, district, block)
 
     if plan.districts[block] != district { continue }

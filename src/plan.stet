@@ -32,7 +32,7 @@ spec fn is_within_tolerance(town: Town, districts: [District], district: Int) ->
 }
 
 // How many of a district's residents live on the town's first `count` blocks.
-spec fn residents_among(town: Town, districts: [District], district: Int, count: Int) -> Int {
+pub spec fn residents_among(town: Town, districts: [District], district: Int, count: Int) -> Int {
   range_list(0, count).sum(id => {
     if districts.get(id) == district and town.blocks.get(id) is some(block) {
       block.residents
