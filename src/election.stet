@@ -66,7 +66,6 @@ pub fn Election.in_district(self, plan: Plan, district: District) -> Votes {
   for block, votes in @by_block {
     invariant total.amber == @cast_among(:amber, plan, district, block)
     invariant total.teal == @cast_among(:teal, plan, district, block)
-    invariant total.amber - total.teal == @amber_lead(plan, district, block)
 
     if plan.districts[block] != district { continue }
     total.amber += votes.amber

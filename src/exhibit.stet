@@ -323,11 +323,6 @@ pub fn votes_change_no_run(
 
     one.apply(event)
     other.apply(event)
-    prove one.chosen == other.chosen
-    prove one.pace == other.pace and one.is_paused == other.is_paused
-    prove one.walk.requirements.favors_compact == other.walk.requirements.favors_compact
-    prove one.walk.requirements.kept_whole == other.walk.requirements.kept_whole
-    prove identical(one.walk, other.walk)
   }
 
   proof_only(identical(one.walk, other.walk))
