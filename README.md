@@ -1,5 +1,5 @@
 # The Restless District Map
-A full-screen terminal exhibit. Two neighboring districts of Larkhaven, an invented town, merge and split again along a new border, over and over, while no voter moves or changes sides. A growing chart counts how many of the seven districts the Amber party wins on each map, with the starting map marked for comparison.
+A full-screen terminal exhibit. Two neighboring districts of Larkhaven, an invented town, merge and split again along a new border, over and over, while no voter moves or changes sides. A growing chart counts how many of the seven districts the Amber party wins on each map, with the starting map marked for comparison. Visitors can call up a map behind each bar, and check any map's districts against their figures.
 
     stet build
     tmp/main
@@ -17,18 +17,23 @@ It needs a UTF-8 terminal of at least 80 by 24, and grows to fit a larger one. I
 | `s` | Chooses the next of three starting maps |
 | `v` | Shows the starting map, or goes back |
 | `t` | Shows this sample beside earlier ones, or goes back |
+| `0` to `7` | Shows the example on which Amber wins that many districts, or goes back |
+| `e` | Shows the examples of Amber's fewest districts and its most side by side, or goes back |
+| `d` | Switches between the chart and the districts' figures |
 | `q` | Quits, unless the exhibit is unattended |
 
 A capital does just what its small letter does. `c`, `n` and `s` each begin the chart again, from the starting map. With `--seed`, pressing them in the same order gives the same series of maps, whenever you press them.
 
 The maps are drawn by *recombination*: a random tree joins the blocks of the merged districts, and is cut where both parts are fair-sized. Each map is close to the one before it, and some shapes come up more often than others. So a chart is only a sample, and doesn't give the odds over all possible maps.
 
+An *example* is the map with the shortest border, of those in the current sample that have its result. A border's length is the number of block sides between different districts. Until a result has come up, its key shows the live map. The figures give each district's residents, their difference from an equal share, its votes and its winner, under the letter that's drawn in it.
+
 At 80 columns, the chart's caption is cut short once a sample has 100 million maps, and the table's count at a billion. The first takes about 9 days of racing, or 3 years at the steady pace. A slightly wider window shows both whole.
 
 ## Running unattended
 With `--unattended`, `q` and `Q` do nothing, and nor does Ctrl-Z. **Staff end the program with Ctrl-C,** or with a signal such as SIGTERM.
 
-When no key has been pressed for two minutes, the exhibit goes back to the live map, unpaused, at the steady pace. The requirements, the starting map, the walk, the chart and the earlier samples carry on as they were. Without the option, a pause, a page or a pace lasts until it's changed.
+When no key has been pressed for two minutes, the exhibit goes back to the live map and the chart, unpaused, at the steady pace. The requirements, the starting map, the walk, the chart's counts, the examples and the earlier samples carry on as they were. Without the option, a pause, a page, the figures or a pace last until they're changed.
 
 ## How sure it is
 **Checked on every map, by checks that are proved to let no bad map through:**
@@ -44,18 +49,22 @@ That the search's maps pass these checks is only tested. So are the figure of 5%
 - An exhibit keeps the votes that it was given, and no resident moves during a walk.
 - A redraw moves blocks only between the two districts that merged.
 - The tally behind the chart counts each map of the current walk once, under its true result, and nothing else. The result that it marks is the starting map's.
-- A requirement stands until the visitor changes that very one. Changing one, or choosing a starting map, begins a new walk and a new tally, which is labeled with the walk's requirements. Pausing, or changing the pace or the page, leaves the walk and the tally as they were.
-- Going back after being left alone sets the live map, unpaused, at the steady pace, and changes nothing else. It has no bearing on the maps that a seed draws.
+- Each result that has come up in the current walk has an example, and no other result does. It's the map of that walk that has its number, and has that result. No map of the walk with that result has a shorter border, and no earlier one has a border that's as short.
+- The two extremes are such examples, and no map of the walk has a result beyond them.
+- The residents and votes that are worked out for a district are those of its own blocks, and they add up to the town's.
+- A requirement stands until the visitor changes that very one. Changing one, or choosing a starting map, begins a new walk and a new tally, which is labeled with the walk's requirements. Pausing, or changing the pace, leaves the walk and the tally as they were. Turning to a page or to the figures changes nothing but what's shown.
+- Going back after being left alone sets the live map and the chart, unpaused, at the steady pace, and changes nothing else. It has no bearing on the maps that a seed draws.
 - An earlier tally that's kept is just as it was last charted, and is never altered. The largest under each set of requirements is never lost, unless it had only its starting map.
 
-The proofs are about the exhibit's state. They stop short of the view, which turns keys and time into events and draws the screen. They also don't rule out a panic, and say nothing of an event that ends in one. So `stet prove` lists the assumption that a step of the walk returns. If one ever panicked, the screen would say so, and the map would stand still until `c`, `n` or `s` was pressed.
+The proofs are about the exhibit's state. They stop short of the view, which turns keys and time into events and draws the screen. They also don't rule out a panic, and say nothing of an event that ends in one. So `stet prove` lists the assumptions that a step of the walk returns, as do beginning a walk and choosing the next neighborhood. If a step ever panicked, the screen would say so, and the map would stand still until `c`, `n` or `s` was pressed.
 
 The compiler also holds the code to two limits in package.stet: only main can fetch Larkhaven's votes, and only the view can send the exhibit an event.
 
 **Only tested:**
 - That the search finds a new border, that it counts nothing when it finds none, and that it can reach every map of some small towns.
 - That favoring compact shapes shortens the borders, by about a sixth, and still shortens them when a neighborhood stays whole.
-- The keys, the timer and all that's drawn, including the word "sample". A simulated visitor presses keys, races, walks away and resizes the window, and after each step reads back the districts, the marks, the chart with its lit bar, or the table of samples. That covers all six scales of the map.
+- The keys, the timer and all that's drawn, including the word "sample". A simulated visitor presses keys, races, walks away and resizes the window, and after each step reads back the districts, the marks, the chart with its lit bar, the letters and figures, the extremes, or the table of samples. That covers all six scales of the map, and the narrower one of the extremes.
+- That the screen shows the example that was asked for, that the figures are those of the map beside them, and each row's percentage and winner. The visitor works these out for itself.
 - That an unattended exhibit ignores `q`, and goes back two minutes after the last key.
 - That all but the water has a contrast of at least 3 to 1, in xterm's default 16 or 256 colors. The visitor checks that after each step too.
 - That the view gives the votes no way to sway the lines. Under four different elections, the visitor has to see the maps of a walk that was never given any votes.
@@ -65,8 +74,10 @@ The compiler also holds the code to two limits in package.stet: only main can fe
 |-|-|
 | town, plan, requirements | Blocks, the rules that every map keeps, and those that a visitor adds |
 | redraw, walk | One merge and split, and an endless series of them. Neither is given any votes |
-| election, tally, shelf | Who wins, the chart's counts, and earlier samples |
+| election, figures | Who wins, and each district's residents and votes |
+| tally, gallery, shelf | The chart's counts, the examples, and earlier samples |
 | exhibit | The whole state, and what each event does to it |
 | view, *_view, palette | The screen and its keys |
 | larkhaven, larkhaven_votes | The town, its neighborhoods, its starting maps and its votes |
+| examples.tests | Known examples and extremes of known seeds |
 | visitor.tests, with kiosk, xterm, screen_reader and exhibit_model | The simulated visitor, with what runs the view, measures its colors, reads its screen and says what it should show |
