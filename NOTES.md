@@ -1,7 +1,8 @@
 # Notes
 
 ## Open questions
-None.
+1. **Should `m` take an example?** The ticket has it take any single map on the screen. But the program picks an example by its result, so the votes would choose where the next lines are drawn from, and `6` then `m` would lead to other maps under other votes. That breaks rules 4 and 13, so `m` takes nothing on a digit's page. If choosing an example should count as the visitor's own doing, both rules need an exception.
+2. **What should give way when Yours splits a neighborhood that's required?** It can't be the start then, by rule 5, and can't be mended, by rule 14. For now the start goes to Wards. `n` could skip that neighborhood instead.
 
 ## Rules that must always hold
 1. Every block belongs to exactly one district.
@@ -17,9 +18,16 @@ None.
 11. An example is always a map that this very sample counted, with the result shown, and none counted with that result has a shorter border.
 12. The figures are those of the map beside them, and add up to the town's residents and votes.
 13. Keeping or viewing examples never changes which maps are drawn or counted.
+14. Yours is block for block the map that I took, until I take another.
+15. The town's three starting maps never change.
 
 ## Other rules
-- The visitor chooses the starting map, from three that come with the town.
+- The visitor chooses the starting map, from three that come with the town, and from Yours once `m` has taken one.
+- `m` takes the live map, or the starting map while that's shown. While two districts are merged, it takes the map from before. It does nothing on the extremes or the table, or while the window is too small to show a map.
+- On a digit's page, `m` takes nothing and says why. That's so even while the live map stands in for the example, since the votes decide how long it does.
+- While Yours splits the required neighborhood, Wards is the start in its place, whether `n` or `s` led there, and the screen says why. Yours is kept, and `s` reaches it again under a requirement that it meets.
+- Each of those two explanations replaces the line about connected districts, until the next key that's offered, or until an unattended exhibit is left alone. The extremes have no room for one.
+- Two maps with the same borders are the same map to `m` and to a seed, even if their districts have different letters.
 - A pause keeps the chart, since it changes no requirement.
 - The population tolerance is 5% either side of an equal share of the residents.
 - Nobody wins a tied district, so it counts for neither side.
@@ -28,7 +36,7 @@ None.
 - A map is counted when its new border appears. Two merged districts are a moment of the animation and not a map, so a pause shows the whole map from before they merged.
 - Each new sample makes its own random choices, so coming back to the same settings doesn't replay an earlier one.
 - Favoring compact shapes is a preference: each split takes the shortest of several new borders. It rules out no map.
-- One neighborhood at a time can be required to stay whole. Every starting map keeps all four whole.
+- One neighborhood at a time can be required to stay whole. Each of the town's three starting maps keeps all four whole, but Yours may not.
 - Of the earlier samples, the largest is kept for each set of requirements, whichever map it started from, and the later of two that are as large. One that never left its starting map isn't kept. Nothing is saved after quitting.
 - The walk goes on whichever page is shown, and while the window is too small.
 - A block's mark is large if a party leads there by 20 votes or more. A block whose vote is tied is marked `=`, and so is a tied district's seat. A tied district is gray. The legend explains all five marks, in one whole row at 80 columns.
@@ -38,7 +46,7 @@ None.
 - The table rounds each share to a whole percent, but shows `<1%` or `>99%` where that would make a result look as if it never came up, or always did.
 - The current sample keeps one example of each result: the map with the shortest border, counted in block sides between districts, without the shores. Of two as short, the earlier stays. The starting map is map 1. Earlier samples keep no examples.
 - A digit whose result hasn't come up shows the live map until it does, and says that no map in this sample has it so far. No result is ever called impossible.
-- `c`, `n` and `s` leave the page up, and the figures on or off. An unattended exhibit that's left alone goes back to the chart, and keeps its examples.
+- `c`, `n`, `s` and `m` leave the page up, and the figures on or off. An unattended exhibit that's left alone goes back to the chart, and keeps its examples and Yours.
 - The extremes are the examples of Amber's fewest districts, on the left, and of its most. With only one result so far, there's one map, of the same size. A tied district is in neither party's seats there. Their captions take the place of the line about connected districts.
 - The figures stay on behind the extremes and the table of samples. On those two pages, `d` goes to the live map with its figures on.
 - A district's letter is drawn only with the figures, beside a mark near the district's middle, and hides no mark, border or shading. It keeps its letter until it's redrawn. During a merge, the letters and figures are those from before it.
