@@ -116,11 +116,11 @@ fn Model.start_name(self) -> Str { ["Wards", "Strips", "Bands"][@choices.count("
 // The words by which the screen says what the visitor has chosen.
 pub fn Model.captions(self) -> List<Text> {
   var captions: List<Text> = [
-    "favor compact: {if @walk.requirements.favors_compact { "on" } else { "off" }} ",
-    "keep whole: {@walk.requirements.kept_whole?.name else "none"} ",
+    "c compact: {if @walk.requirements.favors_compact { "on" } else { "off" }} ",
+    "n whole: {@walk.requirements.kept_whole?.name else "none"} ",
     "start: {@start_name()} ",
     "space {if @is_paused { "resume" } else { "pause" }} ",
-    "pace: {pace_names[@pace]}\n",
+    "+- {pace_names[@pace]}\n",
   ]
 
   if @showing is :start { captions.push("This is the starting map, {@start_name()}.") }

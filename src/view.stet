@@ -205,10 +205,10 @@ fn footer(state: Exhibit, setup: Setup) {
 
   requirements = state.walk.requirements
   key_hints([
-    ("c", "favor compact: {if requirements.favors_compact { "on" } else { "off" }}"),
-    ("n", "keep whole: {requirements.kept_whole?.name else "none"}"),
+    ("c", "compact: {if requirements.favors_compact { "on" } else { "off" }}"),
+    ("n", "whole: {requirements.kept_whole?.name else "none"}"),
     ("s", "start: {state.start().name}"),
-    ("+-", "pace: {state.pace.name}"),
+    ("+-", state.pace.name),
   ])
 
   var hints: List<(Text, Text)> = [

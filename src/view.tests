@@ -25,8 +25,7 @@ test "the legend explains all five marks, in one whole row of a standard termina
 test "every page offers every key on a standard terminal, with the longest of each setting" {
   var kiosk = Kiosk()
   lines = kiosk.press(" nnnns" + each("", "v", "t", "3", "7", "d", "e")).lines()
-  expect lines[22]
-    == "c favor compact: off  n keep whole: Heron Hill  s start: Strips  +- pace: steady"
+  expect lines[22] == "c compact: off  n whole: Heron Hill  s start: Strips  +- steady"
   expect lines[23].split_text("  ").map(hint => copy hint.cut(' ').0)
     == ["space", "v", "t", "0-7", "e", "d", "q"]
   expect lines.all(line => not line.contains("…"))
@@ -76,8 +75,8 @@ test "the map changes by itself, except during a pause" {
 
 test "+ and - change the pace" {
   var kiosk = Kiosk()
-  expect kiosk.press("+=").contains("pace: racing")
-  expect kiosk.press("-").contains("pace: brisk")
+  expect kiosk.press("+=").contains("+- racing")
+  expect kiosk.press("-").contains("+- brisk")
 }
 
 test "the paces run from one map in about 3 seconds to over 100 a second" {
@@ -118,7 +117,7 @@ test "n shades a neighborhood, and begins a chart that names it" {
   var kiosk = Kiosk()
   expect not kiosk.wait(9).contains("░")
   screen = kiosk.press("nnn")
-  expect screen.contains("░") and screen.contains("keep whole: Cider Lane")
+  expect screen.contains("░") and screen.contains("n whole: Cider Lane")
   expect screen.contains("Any shape, Cider Lane whole") and screen.contains("of 1 map\n")
 }
 
@@ -176,7 +175,7 @@ fn is_moving_steadily(edit kiosk: Kiosk) -> Bool {
   screen = kiosk.screen()
   screen.contains("in a sample of")
     and screen.contains("space pause")
-    and screen.contains("pace: steady")
+    and screen.contains("+- steady")
     and map_in(kiosk.leave(1s)) != map_in(screen)
 }
 

@@ -161,7 +161,7 @@ fn expect_fair(screen: Screen, map: DrawnMap) {
   )
 
   required = neighborhoods
-    .filter(neighborhood => screen.text.contains("keep whole: {neighborhood.name}"))
+    .filter(neighborhood => screen.text.contains("n whole: {neighborhood.name}"))
     .flat_map(neighborhood => neighborhood.blocks)
   expect map.districts.any(ids => required.all(id => ids.has(id)))
   expect map.shaded == required
