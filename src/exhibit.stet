@@ -4,6 +4,7 @@ import ./gallery { Example, Gallery, gives_way }
 import ./plan { Plan, StartingMap }
 import ./requirements { Neighborhood, Requirements }
 import ./shelf { Shelf }
+import ./starts { Starts }
 import ./tally { Tally }
 import ./walk { Stage, Walk }
 
@@ -37,8 +38,7 @@ pub type Event =
 fn Event.begins_again(self) -> Bool { self is :next_start | :toggle_compact | :next_neighborhood }
 
 pub type Exhibit {
-  starts: List<StartingMap>,
-  chosen: Size = 0,
+  starts: Starts,
   neighborhoods: List<Neighborhood>,
   pub readonly election: Election,
   pub readonly walk: Walk,
@@ -50,7 +50,7 @@ pub type Exhibit {
   pub readonly shows_figures: Bool = false,
   pub readonly pace: Pace = :steady,
   pub readonly is_paused: Bool = false,
-} where chosen < starts.size
+}
   // The chart counts each map of this walk once, under its true result, and counts nothing else.
   claim every seats, count in @tally.counts {
     count == @walk.visited.count(
@@ -61,7 +61,7 @@ pub type Exhibit {
   claim @tally.counts.sum() == @walk.visited.size
 
   // The marked result is that of the chosen starting map, which is where this walk began.
-  claim @walk.visited.size > 0 and identical(@walk.visited[0], @starts[@chosen].plan)
+  claim @walk.visited.size > 0 and identical(@walk.visited[0], @starts.chosen().plan)
   claim @tally.start_seats
     == @election.amber_majorities(@walk.visited[0], @walk.visited[0].town.district_count)
 
@@ -134,7 +134,7 @@ pub fn Exhibit.new(
   walk = Walk.new(starts[0].plan, Requirements {}, seed)
   tally = first_tally(walk, election)
   gallery = first_gallery(walk, election)
-  Exhibit { starts, neighborhoods, election, walk, tally, gallery }
+  Exhibit { starts: Starts(starts), neighborhoods, election, walk, tally, gallery }
 }
 
 fn first_tally(walk: Walk, election: Election) -> Tally {
@@ -147,7 +147,7 @@ fn first_gallery(walk: Walk, election: Election) -> Gallery {
   gallery
 }
 
-pub fn Exhibit.start(self) -> read StartingMap { @starts[@chosen] }
+pub fn Exhibit.start(self) -> read StartingMap { @starts.chosen() }
 
 // Returns the examples of Amber's fewest seats and of its most, which may be the same one.
 pub fn Exhibit.extremes(self) -> (Example, Example) {
@@ -211,8 +211,13 @@ pub fn Exhibit.apply(edit self, event: Event) {
 
   // The rest of what leads to later maps follows from the event, and never from the votes. With
   // these, the proofs that compare two exhibits needn't look at the code below.
-  claim identical(@starts, old @starts) and @neighborhoods == old @neighborhoods
-  claim @chosen == if event is :next_start { (old @chosen + 1) % @starts.size } else { old @chosen }
+  claim @neighborhoods == old @neighborhoods
+  claim identical(@starts, match event {
+    :next_start => (old @starts).next().allowed_by(@walk.requirements)
+    :next_neighborhood => (old @starts).allowed_by(@walk.requirements)
+    else => old @starts
+  })
+
   claim @pace == match event {
     :faster => Pace.all.get(Int(old @pace) + 1) else old @pace
     :slower => Pace.all.get(Int(old @pace) - 1) else old @pace
@@ -251,10 +256,10 @@ pub fn Exhibit.apply(edit self, event: Event) {
     :toggle_figures => (@page, @shows_figures) = (:live_map, true)
     :faster => @pace = Pace.all.get(Int(@pace) + 1) else @pace
     :slower => @pace = Pace.all.get(Int(@pace) - 1) else @pace
-    :next_start => @begin_again((@chosen + 1) % @starts.size, @walk.requirements)
+    :next_start => @begin_again(@starts.next(), @walk.requirements)
     :next_neighborhood =>
-      @begin_again(@chosen, Requirements { ..@walk.requirements, kept_whole: @next_neighborhood() })
-    :toggle_compact => @begin_again(@chosen, Requirements {
+      @begin_again(@starts, Requirements { ..@walk.requirements, kept_whole: @next_neighborhood() })
+    :toggle_compact => @begin_again(@starts, Requirements {
       ..@walk.requirements,
       favors_compact: not @walk.requirements.favors_compact,
     })
@@ -289,12 +294,10 @@ fn Exhibit.advance(edit self, stages: Size) {
   }
 }
 
-fn Exhibit.begin_again(edit self, start: Size, requirements: Requirements) {
-  require start < @starts.size
-
+fn Exhibit.begin_again(edit self, starts: Starts, requirements: Requirements) {
   @shelf.keep(@tally)
-  @chosen = start
-  @walk.restart(@starts[start].plan, requirements)
+  @starts = starts.allowed_by(requirements)
+  @walk.restart(@starts.chosen().plan, requirements)
   @tally = first_tally(@walk, @election)
   @gallery = first_gallery(@walk, @election)
 }
@@ -343,7 +346,6 @@ pub fn votes_move_no_line(take one: Exhibit, take other: Exhibit, event: Event) 
 spec fn agree_apart_from_votes(one: Exhibit, other: Exhibit) -> Bool {
   identical(one.walk, other.walk)
     and identical(one.starts, other.starts)
-    and one.chosen == other.chosen
     and one.neighborhoods == other.neighborhoods
     and one.pace == other.pace
     and one.is_paused == other.is_paused
@@ -372,7 +374,6 @@ pub fn timing_changes_no_walk(
     watched.apply(event)
     if event.begins_again() {
       hurried.apply(event)
-      prove watched.chosen == hurried.chosen
       prove watched.walk.requirements.favors_compact == hurried.walk.requirements.favors_compact
       prove watched.walk.requirements.kept_whole == hurried.walk.requirements.kept_whole
       prove watched.walk.seed == hurried.walk.seed
@@ -391,6 +392,5 @@ spec fn agree_apart_from_time(one: Exhibit, other: Exhibit) -> Bool {
   one.walk.seed == other.walk.seed
     and one.walk.requirements == other.walk.requirements
     and identical(one.starts, other.starts)
-    and one.chosen == other.chosen
     and one.neighborhoods == other.neighborhoods
 }
