@@ -21,6 +21,10 @@ pub type Page = live_map | starting_map | example(Size) | extremes | samples
 // Whether the page has a single map, and so has the chart or the figures beside it.
 pub fn Page.has_one_map(self) -> Bool { self is :live_map | :starting_map | :example(_) }
 
+// Whether the visitor may start from the page's map. The votes pick an example, and decide how long
+// the live map stands in for one, so to start from either would let them sway the lines.
+fn Page.offers_its_map(self) -> Bool { self is :live_map | :starting_map }
+
 // A beat is the passing of time, and an exhibit is left alone when no key has come for a while. A
 // visitor does the rest.
 pub type Event =
@@ -30,12 +34,16 @@ pub type Event =
   | faster
   | slower
   | next_start
+  | take_map
   | toggle_compact
   | next_neighborhood
   | toggle_page(Page)
   | toggle_figures
 
-fn Event.begins_again(self) -> Bool { self is :next_start | :toggle_compact | :next_neighborhood }
+fn Event.begins_again(self, page: Page) -> Bool {
+  self is :next_start | :toggle_compact | :next_neighborhood
+    or (self is :take_map and page.offers_its_map())
+}
 
 pub type Exhibit {
   starts: Starts,
@@ -188,7 +196,7 @@ pub fn Exhibit.apply(edit self, event: Event) {
     == (@walk.requirements.favors_compact != old @walk.requirements.favors_compact)
 
   // Only a choice of requirement or starting map ends a sample, and only time adds to one.
-  claim if event.begins_again() {
+  claim if event.begins_again(old @page) {
     identical(@walk.visited, [@start().plan])
   } else if event is :beat and not old @is_paused {
     identical(@walk, (old @walk).after(@pace.stages_per_beat))
@@ -197,10 +205,10 @@ pub fn Exhibit.apply(edit self, event: Event) {
   }
 
   // A sample is put away just as it was last charted, and gives way only to one that's as large.
-  claim event.begins_again() or @shelf.tallies == old @shelf.tallies
+  claim event.begins_again(old @page) or @shelf.tallies == old @shelf.tallies
   claim every kept in @shelf.tallies { kept == old @tally or (old @shelf.tallies).has(kept) }
   claim every earlier in old @shelf.tallies { @shelf.has_as_large_as(earlier) }
-  claim if event.begins_again() and old @walk.visited.size > 1 {
+  claim if event.begins_again(old @page) and old @walk.visited.size > 1 {
     @shelf.has_as_large_as(old @tally)
   }
 
@@ -215,6 +223,7 @@ pub fn Exhibit.apply(edit self, event: Event) {
   claim identical(@starts, match event {
     :next_start => (old @starts).next().allowed_by(@walk.requirements)
     :next_neighborhood => (old @starts).allowed_by(@walk.requirements)
+    :take_map if old @page.offers_its_map() => (old @starts).with_yours((old self).offered_map())
     else => old @starts
   })
 
@@ -230,7 +239,7 @@ pub fn Exhibit.apply(edit self, event: Event) {
     @walk.requirements.kept_whole == (old self).next_neighborhood()
   }
 
-  claim if event.begins_again() {
+  claim if event.begins_again(old @page) {
     identical(@walk, restarted(old @walk, @start().plan, @walk.requirements))
   } else {
     @walk.seed == old @walk.seed
@@ -257,6 +266,7 @@ pub fn Exhibit.apply(edit self, event: Event) {
     :faster => @pace = Pace.all.get(Int(@pace) + 1) else @pace
     :slower => @pace = Pace.all.get(Int(@pace) - 1) else @pace
     :next_start => @begin_again(@starts.next(), @walk.requirements)
+    :take_map => if @page.offers_its_map() { @start_from(@offered_map()) }
     :next_neighborhood =>
       @begin_again(@starts, Requirements { ..@walk.requirements, kept_whole: @next_neighborhood() })
     :toggle_compact => @begin_again(@starts, Requirements {
@@ -264,6 +274,15 @@ pub fn Exhibit.apply(edit self, event: Event) {
       favors_compact: not @walk.requirements.favors_compact,
     })
   }
+}
+
+// While two districts are merged, the walk's plan is the one from before.
+fn Exhibit.offered_map(self) -> read Plan {
+  if @page is :starting_map { @start().plan } else { @walk.plan }
+}
+
+fn Exhibit.start_from(edit self, take plan: Plan) {
+  @begin_again(@starts.with_yours(plan), @walk.requirements)
 }
 
 // Goes through the neighborhoods in order, and then to none.
@@ -361,7 +380,7 @@ pub fn timing_changes_no_walk(
   earlier: [Event],
   choice: Event,
 ) -> ProofOnly<Bool> {
-  proved require choice.begins_again()
+  proved require choice.begins_again(:extremes)
 
   claim result
 
@@ -372,7 +391,7 @@ pub fn timing_changes_no_walk(
 
     spec earlier_walk = watched.walk
     watched.apply(event)
-    if event.begins_again() {
+    if event.begins_again(:extremes) {
       hurried.apply(event)
       prove watched.walk.requirements.favors_compact == hurried.walk.requirements.favors_compact
       prove watched.walk.requirements.kept_whole == hurried.walk.requirements.kept_whole

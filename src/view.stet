@@ -29,6 +29,7 @@ const keys: List<(Char, Event)> = [
   ('c', :toggle_compact),
   ('n', :next_neighborhood),
   ('s', :next_start),
+  ('m', :take_map),
   ('v', :toggle_page(:starting_map)),
   ('t', :toggle_page(:samples)),
   ('e', :toggle_page(:extremes)),
@@ -48,14 +49,16 @@ pub data Setup { colors: Palette, is_unattended: Bool }
 
 // This runs again after every key or timer, so it changes the state only inside a handler.
 pub fn show(edit state: Exhibit, setup: Setup) {
+  var has_room = false
   ui.column(height: :fill, style: palette.ink(palette.text), () => {
-    ui.with_size((columns, rows) => layout(state, setup, columns, rows))
+    ui.with_size((columns, rows) => { has_room = layout(state, setup, columns, rows) })
   })
 
   if not state.is_paused and ui.every("beat", state.pace.beat) { state.apply(:beat) }
   if setup.is_unattended and has_been_left_alone() { state.apply(:left_alone) }
   for (key, event) in keys {
-    if is_typed(key) { state.apply(event) }
+    // A window that's too small shows no map to take.
+    if is_typed(key) and (has_room or event is not :take_map) { state.apply(event) }
   }
 
   if setup.is_unattended {
@@ -90,12 +93,14 @@ fn is_typed(key: Char) -> Bool {
   ui.is_pressed(:char(key)) or ui.is_pressed(:char(key.upper_ascii()))
 }
 
-fn layout(state: Exhibit, setup: Setup, columns: Size, rows: Size) {
+// Returns false if the window is too small for the exhibit.
+fn layout(state: Exhibit, setup: Setup, columns: Size, rows: Size) -> Bool {
   town = state.walk.plan.town
   side_columns = max(min_side_columns, columns / 3)
   single_scale = map_view.largest_scale(town, columns - side_columns, rows - other_rows) else {
     way_out = if setup.is_unattended { "" } else { ", or press q to quit" }
-    return ui.text("Please make the window at least 80 by 24{way_out}.")
+    ui.text("Please make the window at least 80 by 24{way_out}.")
+    return false
   }
 
   is_extremes = state.page is :extremes
@@ -127,6 +132,8 @@ fn layout(state: Exhibit, setup: Setup, columns: Size, rows: Size) {
 
     footer(state, setup)
   })
+
+  true
 }
 
 fn centered(width: Size, children: fn()) {
@@ -208,6 +215,7 @@ fn footer(state: Exhibit, setup: Setup) {
     ("c", "compact: {if requirements.favors_compact { "on" } else { "off" }}"),
     ("n", "whole: {requirements.kept_whole?.name else "none"}"),
     ("s", "start: {state.start().name}"),
+    ("m", "start here"),
     ("+-", state.pace.name),
   ])
 

@@ -1,0 +1,213 @@
+// Starting from the map on the screen, with known maps of known seeds.
+import ./kiosk { Kiosk }
+import ./larkhaven
+import ./screen_reader { Districts, Screen }
+
+const geography = larkhaven.geography()
+
+fn drawn_map(edit kiosk: Kiosk) -> Districts { Screen(kiosk.frame()).map_of(geography).districts }
+
+// Returns the start that the hints name, and the result that the chart marks, as in "Wards 3".
+fn start_of(edit kiosk: Kiosk) -> Text {
+  screen = Screen(kiosk.frame())
+  (_, some(rest)) = screen.text.cut_text("s start: ") else panic("no hint names the start")
+  [marked] = screen.chart().filter(row => row.is_start) else panic("there isn't just one mark")
+  "{rest.cut(' ').0} {marked.seats}"
+}
+
+fn starts_after(edit kiosk: Kiosk, keys: Str) -> List<Text> {
+  var starts = List<Text>()
+  for key in keys.chars {
+    kiosk.press("{key}")
+    starts.push(start_of(edit kiosk))
+  }
+
+  starts
+}
+
+// Returns the table's one earlier sample, as its size and then its share of each result.
+fn earlier_sample(edit kiosk: Kiosk) -> Text {
+  rows = Screen(kiosk.frame()).samples()
+  [row] = rows.filter(row => row.is_earlier) else panic("there isn't just one")
+  shares = row.cells.map(cell => "{if cell.is_start { "▶" } else { "" }}{cell.share}")
+  "{row.maps}: {shares.join(" ")}"
+}
+
+// Returns an exhibit that has just taken map 24 of seed 7, and that map.
+fn with_map_24(is_unattended: Bool = false) -> (Kiosk, Districts) {
+  var kiosk = Kiosk(seed: 7, is_unattended: is_unattended)
+  kiosk.pause_at(24)
+  taken = drawn_map(edit kiosk)
+  kiosk.press("m")
+  (kiosk, taken)
+}
+
+test "m begins a sample from the map on the screen, and puts the last one away" {
+  var (kiosk, taken) = with_map_24()
+  for words in ["Amber 5 ● ● ● ● ● ▲ ▲ 2 Teal", "Paused.", "sample of 1 map\n", " Any shape\n"] {
+    expect kiosk.screen().contains(words)
+  }
+
+  expect drawn_map(edit kiosk) == taken and start_of(edit kiosk) == "Yours 5"
+  expect kiosk.press("5").contains("Map 1, picked") and drawn_map(edit kiosk) == taken
+  expect kiosk.press("3").contains("So far, no map in this sample has Amber winning 3.")
+
+  kiosk.press("t")
+  expect earlier_sample(edit kiosk) == "24: · · · ▶54% 38% 8% · ·"
+}
+
+test "v shows Yours with its figures, and c begins again from it" {
+  var (kiosk, taken) = with_map_24()
+  kiosk.pause_at(50)
+  expect drawn_map(edit kiosk) != taken
+  expect kiosk.press("vd").contains("This is the starting map, Yours.")
+  expect drawn_map(edit kiosk) == taken
+  expect Screen(kiosk.frame())
+    .figures()
+    .any(row => row.words.join(" ") == "3,075 +2.5% 910 1,391 ▲")
+
+  screen = kiosk.press("dvc")
+  expect screen.contains("Paused.") and screen.contains("sample of 1 map\n")
+  expect screen.contains(" Compact\n")
+  expect drawn_map(edit kiosk) == taken and start_of(edit kiosk) == "Yours 5"
+}
+
+test "s goes through Yours once there is one, and m replaces it" {
+  var (kiosk, _) = with_map_24()
+  expect starts_after(edit kiosk, "ssssss")
+    == ["Wards 3", "Strips 4", "Bands 2", "Yours 5", "Wards 3", "Strips 4"]
+
+  strips = drawn_map(edit kiosk)
+  expect starts_after(edit kiosk, "m") == ["Yours 4"] and drawn_map(edit kiosk) == strips
+  expect starts_after(edit kiosk, "ssss") == ["Wards 3", "Strips 4", "Bands 2", "Yours 4"]
+  expect drawn_map(edit kiosk) == strips
+
+  var fresh = Kiosk(seed: 7)
+  expect starts_after(edit fresh, "sss") == ["Strips 4", "Bands 2", "Wards 3"]
+}
+
+test "while two districts are merged, m takes the map from before" {
+  var kiosk = Kiosk(seed: 7)
+  kiosk.pause_at(22)
+  before = drawn_map(edit kiosk)
+  kiosk.press(" ")
+  screen = kiosk.wait(2)
+  expect screen.contains("districts merge") and screen.contains("sample of 22 maps")
+
+  var untouched = copy kiosk
+  expect untouched.wait(1).contains("Amber 5 ●")
+
+  expect kiosk.press("m").contains("Amber 4 ● ● ● ● ▲ ▲ ▲ 3 Teal")
+  expect drawn_map(edit kiosk) == before and before.size == 7 and start_of(edit kiosk) == "Yours 4"
+  expect kiosk.wait(2).contains("sample of 2 maps")
+  expect drawn_map(edit kiosk).count(ids => before.has(ids)) == 5
+}
+
+test "in a race, m takes the map that the last beat left on the screen" {
+  var kiosk = Kiosk(seed: 7)
+  kiosk.wait(each(0..3))  // Every beat of the race then ends at this stage of a redraw.
+  kiosk.press("++")
+  kiosk.wait(1)
+  seen = drawn_map(edit kiosk)
+  expect kiosk.press("mv").contains("+- racing") and drawn_map(edit kiosk) == seen
+}
+
+test "M keeps the requirements" {
+  var kiosk = Kiosk(seed: 7)
+  kiosk.press("n")
+  kiosk.pause_at(170)
+  screen = kiosk.press("M")
+  for words in ["Amber 1 ● ▲ ▲ ▲ ▲ ▲ ▲ 6 Teal", "sample of 1 map\n", "Any shape, Old Town whole"] {
+    expect screen.contains(words)
+  }
+
+  expect Screen(kiosk.frame()).map_of(geography).shaded == larkhaven.neighborhoods()[0].blocks
+  expect start_of(edit kiosk) == "Yours 1"
+
+  kiosk.press("t")
+  expect earlier_sample(edit kiosk) == "170: · 2% 17% ▶61% 20% · · ·"
+}
+
+test "m does nothing on the extremes or the table" {
+  var kiosk = Kiosk(seed: 7)
+  live = kiosk.pause_at(24)
+  for page in ["e", "t"] { expect kiosk.press(page) == kiosk.press("m") }
+  expect kiosk.press("t") == live and live.contains("sample of 24 maps")
+  expect start_of(edit kiosk) == "Wards 3"
+  expect starts_after(edit kiosk, "sss") == ["Strips 4", "Bands 2", "Wards 3"]
+}
+
+test "m does nothing while the window is too small to show a map" {
+  var (kiosk, _) = with_map_24()
+  live = kiosk.pause_at(3)
+  kiosk.resize((79, 24))
+  kiosk.press("m")
+  kiosk.resize((80, 24))
+  expect kiosk.screen() == live
+}
+
+test "on a digit's page m takes nothing, whether or not that result has come up" {
+  var kiosk = Kiosk(seed: 7)
+  live = kiosk.pause_at(24)
+  digit = each("4", "7")
+  expect kiosk.press("{digit}m{digit}") == live
+  expect starts_after(edit kiosk, "sss") == ["Strips 4", "Bands 2", "Wards 3"]
+}
+
+test "on the starting map's page, m takes that map and leaves the page, figures and pace" {
+  var kiosk = Kiosk(seed: 7)
+  wards = drawn_map(edit kiosk)
+  kiosk.pause_at(24)
+  screen = kiosk.press(" -vdm")
+  for words in ["This is the starting map, Yours.", "of this map", "+- slow", "space pause"] {
+    expect screen.contains(words)
+  }
+
+  expect kiosk.press("vd").contains("sample of 1 map\n") and drawn_map(edit kiosk) == wards
+}
+
+// Map 24 splits Old Town and Cider Lane, and keeps The Docks and Heron Hill whole.
+test "Wards is the start in place of Yours while that splits the required neighborhood" {
+  var (kiosk, taken) = with_map_24()
+  expect starts_after(edit kiosk, "nsss") == ["Wards 3", "Strips 4", "Bands 2", "Wards 3"]
+  expect kiosk.screen().contains("Any shape, Old Town whole")
+  expect starts_after(edit kiosk, "nsss") == ["Wards 3", "Strips 4", "Bands 2", "Yours 5"]
+  expect kiosk.screen().contains("Any shape, The Docks whole") and drawn_map(edit kiosk) == taken
+}
+
+test "Yours stays the start under a neighborhood that it keeps whole" {
+  var kiosk = Kiosk(seed: 7)
+  kiosk.pause_at(4)
+  taken = drawn_map(edit kiosk)
+  expect starts_after(edit kiosk, "mnnnnn").all(start => start.starts_with("Yours"))
+  expect drawn_map(edit kiosk) == taken
+}
+
+test "a seed draws the same maps after m, at any pace" {
+  var steady = Kiosk(seed: 7), brisk = Kiosk(seed: 7)
+  brisk.press("+")
+  for maps in 2..=24 { expect_same_at(edit steady, edit brisk, maps) }
+  steady.press("m")
+  brisk.press("m")
+  for maps in 1..=100 { expect_same_at(edit steady, edit brisk, maps) }
+  expect brisk.press("-") == steady.screen() and start_of(edit steady) == "Yours 5"
+}
+
+fn expect_same_at(edit one: Kiosk, edit other: Kiosk, maps: Size) {
+  one.pause_at(maps)
+  other.pause_at(maps)
+  expect drawn_map(edit one) == drawn_map(edit other)
+}
+
+test "an unattended exhibit that's left alone keeps Yours" {
+  var (kiosk, taken) = with_map_24(is_unattended: true)
+  kiosk.press("v")
+  screen = kiosk.leave(125s)
+  expect screen.contains("space pause") and not screen.contains("This is the starting map")
+
+  moving = drawn_map(edit kiosk)
+  kiosk.leave(1s)
+  expect drawn_map(edit kiosk) != moving and start_of(edit kiosk) == "Yours 5"
+  expect kiosk.press("v").contains("This is the starting map, Yours.")
+  expect drawn_map(edit kiosk) == taken
+}
