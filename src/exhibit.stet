@@ -45,6 +45,9 @@ fn Event.begins_again(self, page: Page) -> Bool {
     or (self is :take_map and page.offers_its_map())
 }
 
+// Why the last key didn't give the visitor the starting map that they might have expected.
+pub type Notice = example_not_taken | yours_splits(Neighborhood)
+
 pub type Exhibit {
   starts: Starts,
   neighborhoods: List<Neighborhood>,
@@ -58,6 +61,7 @@ pub type Exhibit {
   pub readonly shows_figures: Bool = false,
   pub readonly pace: Pace = :steady,
   pub readonly is_paused: Bool = false,
+  pub readonly notice: Notice? = none,
 }
   // The chart counts each map of this walk once, under its true result, and counts nothing else.
   claim every seats, count in @tally.counts {
@@ -214,7 +218,12 @@ pub fn Exhibit.apply(edit self, event: Event) {
 
   // Turning to a page, or to the figures, changes nothing but what's shown.
   claim if event is :toggle_page(_) | :toggle_figures {
-    identical(self, Exhibit { ..old self, page: @page, shows_figures: @shows_figures })
+    identical(self, Exhibit {
+      ..old self,
+      page: @page,
+      shows_figures: @shows_figures,
+      notice: none,
+    })
   }
 
   // The rest of what leads to later maps follows from the event, and never from the votes. With
@@ -253,9 +262,11 @@ pub fn Exhibit.apply(edit self, event: Event) {
       shows_figures: false,
       pace: :steady,
       is_paused: false,
+      notice: none,
     })
   }
 
+  if event is not :beat { @notice = none }
   match event {
     :beat => if not @is_paused { @advance(@pace.stages_per_beat) }
     :left_alone => (@page, @shows_figures, @pace, @is_paused) = (:live_map, false, :steady, false)
@@ -266,7 +277,8 @@ pub fn Exhibit.apply(edit self, event: Event) {
     :faster => @pace = Pace.all.get(Int(@pace) + 1) else @pace
     :slower => @pace = Pace.all.get(Int(@pace) - 1) else @pace
     :next_start => @begin_again(@starts.next(), @walk.requirements)
-    :take_map => if @page.offers_its_map() { @start_from(@offered_map()) }
+    :take_map if @page.offers_its_map() => @start_from(@offered_map())
+    :take_map => if @page is :example(_) { @notice = :example_not_taken }
     :next_neighborhood =>
       @begin_again(@starts, Requirements { ..@walk.requirements, kept_whole: @next_neighborhood() })
     :toggle_compact => @begin_again(@starts, Requirements {
@@ -316,6 +328,10 @@ fn Exhibit.advance(edit self, stages: Size) {
 fn Exhibit.begin_again(edit self, starts: Starts, requirements: Requirements) {
   @shelf.keep(@tally)
   @starts = starts.allowed_by(requirements)
+  if @starts.position != starts.position and requirements.kept_whole is some(neighborhood) {
+    @notice = :yours_splits(neighborhood)
+  }
+
   @walk.restart(@starts.chosen().plan, requirements)
   @tally = first_tally(@walk, @election)
   @gallery = first_gallery(@walk, @election)

@@ -203,12 +203,7 @@ fn footer(state: Exhibit, setup: Setup) {
   ui.label(if state.page is :samples { "" } else { legend }, style: muted)
 
   // On the extremes, the captions have taken this line's room.
-  if state.page is not :extremes {
-    ui.label(
-      "Lines ignore votes. Districts stay connected and within {tolerance_percent}% of equal population.",
-      style: muted,
-    )
-  }
+  if state.page is not :extremes { rule_line(state) }
 
   requirements = state.walk.requirements
   key_hints([
@@ -230,6 +225,21 @@ fn footer(state: Exhibit, setup: Setup) {
 
   if not setup.is_unattended { hints.push(("q", "quit")) }
   key_hints(hints)
+}
+
+// Gives the rules of every map, or else the one that stood in the last key's way.
+fn rule_line(state: Exhibit) {
+  text: Text = match state.notice {
+    none => "Lines ignore votes. Districts stay connected and within {tolerance_percent}% of equal population."
+    some(:example_not_taken) =>
+      "Votes pick the examples, and lines must ignore votes. Use m on the live map."
+    some(:yours_splits(neighborhood)) => "Yours splits {neighborhood.name}, which has to stay whole, so the start is {state.start().name}."
+  }
+
+  ui.label(
+    text,
+    style: palette.ink(if state.notice is none { palette.muted } else { palette.start }),
+  )
 }
 
 fn key_hints(hints: [(Text, Text)]) {

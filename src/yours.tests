@@ -211,3 +211,27 @@ test "an unattended exhibit that's left alone keeps Yours" {
   expect kiosk.press("v").contains("This is the starting map, Yours.")
   expect drawn_map(edit kiosk) == taken
 }
+
+test "m says why it takes no example, until the next key or until the exhibit is left alone" {
+  var kiosk = Kiosk(seed: 7, is_unattended: true)
+  why = "\nVotes pick the examples, and lines must ignore votes. Use m on the live map.\n"
+  expect not kiosk.press(each("3", "7")).contains(why)
+  expect kiosk.press("m").contains(why) and kiosk.wait(9).contains(why)
+
+  screen = if each(false, true) { kiosk.press("d") } else { kiosk.leave(2m) }
+  expect not screen.contains(why) and screen.contains("Districts stay connected")
+}
+
+test "the screen says why Wards is the start in place of Yours, whether n or s led there" {
+  var (kiosk, _) = with_map_24()
+  why = "\nYours splits Old Town, which has to stay whole, so the start is Wards.\n"
+  expect kiosk.press("n").contains(why)
+  expect not kiosk.press("s").contains("Yours") and not kiosk.press("s").contains("Yours")
+  expect kiosk.press("s").contains(why)
+  expect kiosk.press("nsssn").contains(why.replace("Old Town", "Cider Lane"))
+}
+
+test "m works as the very first key" {
+  var kiosk = Kiosk()
+  expect kiosk.press("m").contains("s start: Yours")
+}
