@@ -17,6 +17,11 @@ const pace_names = ["slow", "steady", "brisk", "racing"]
 const steady = 1
 const racing = 3
 
+// The starting maps are numbered in the order that s goes through them.
+const start_names = ["Wards", "Strips", "Bands", "Yours"]
+const wards = 0
+const yours = 3
+
 pub type Model {
   pub readonly sample: Sample,
   // Every sample that has ended, oldest first.
@@ -28,8 +33,12 @@ pub type Model {
   is_paused: Bool = false,
   is_unattended: Bool,
   since_last_key: Duration = 0s,
-  // Every c, n and s that has been pressed.
+  // Every c and n that has been pressed.
   choices: Text = "",
+  start: Size = wards,
+  yours: Plan? = none,
+  // What the screen says in place of the line about connected districts.
+  pub readonly notice: Text? = none,
 }
 
 pub fn Model.new(seed: Int, is_unattended: Bool = false) -> Model {
@@ -55,6 +64,7 @@ fn grouped(owners: [District]) -> Districts {
 
 pub fn Model.press(edit self, key: Char) {
   @since_last_key = 0s
+  if key is not 'x' | '8' | '9' { @notice = none }
   match key {
     'x' | '8' | '9' => {}
     ' ' => @is_paused = not @is_paused
@@ -66,7 +76,17 @@ pub fn Model.press(edit self, key: Char) {
     '0'..='7' => @toggle(:example(Int(key) - Int('0')))
     'd' if @showing is :extremes | :samples => (@showing, @has_figures) = (:live, true)
     'd' => @has_figures = not @has_figures
-    'c' | 'n' | 's' => @choose(key)
+    'c' | 'n' => {
+      @choices.push_char(key)
+      @begin_from(@start)
+    }
+    's' => @begin_from((@start + 1) % if @yours is none { 3 } else { 4 })
+    'm' => match @showing {
+      :live => @take_map(@walk.plan)
+      :start => @take_map(@plan_of(@start))
+      :example(_) => @notice = "Votes pick the examples, and lines must ignore votes."
+      :extremes | :samples => {}
+    }
     else => panic("the model has no key {key}")
   }
 }
@@ -75,14 +95,32 @@ fn Model.toggle(edit self, page: Showing) {
   @showing = if @showing == page { :live } else { page }
 }
 
-fn Model.choose(edit self, key: Char) {
-  @choices.push_char(key)
-  start = larkhaven.starting_maps()[@choices.count("s") % 3].plan
+fn Model.plan_of(self, start: Size) -> Plan {
+  if start == yours {
+    @yours else panic("no map was taken")
+  } else {
+    larkhaven.starting_maps()[start].plan
+  }
+}
+
+fn Model.take_map(edit self, plan: Plan) {
+  @yours = plan
+  @begin_from(yours)
+}
+
+fn Model.begin_from(edit self, wanted: Size) {
   requirements = Requirements {
     favors_compact: @choices.count("c") % 2 == 1,
     kept_whole: larkhaven.neighborhoods().get(@choices.count("n") % 5 - 1),
   }
 
+  @start = wanted
+  if requirements.kept_whole is some(kept)
+      and not grouped(@plan_of(wanted).districts).any(ids => kept.blocks.all(id => ids.has(id))) {
+    (@start, @notice) = (wards, "Yours splits {kept.name}, which has to stay whole")
+  }
+
+  start = @plan_of(@start)
   @walk.restart(start, requirements)
   @finished.push(replace(edit @sample, first_sample(start, requirements)))
 }
@@ -102,6 +140,7 @@ pub fn Model.pass_time(edit self, time: Duration) {
   @since_last_key += time
   if @is_unattended and @since_last_key >= 120s {
     (@showing, @has_figures, @pace, @is_paused) = (:live, false, steady, false)
+    @notice = none
   }
 }
 
@@ -111,7 +150,7 @@ pub fn Model.earlier_samples(self) -> List<Sample> {
   by_title.values().filter_map(samples => copy samples.sorted_by(sample => sample.maps.size).last())
 }
 
-fn Model.start_name(self) -> Str { ["Wards", "Strips", "Bands"][@choices.count("s") % 3] }
+fn Model.start_name(self) -> Str { start_names[@start] }
 
 // The words by which the screen says what the visitor has chosen.
 pub fn Model.captions(self) -> List<Text> {
@@ -119,12 +158,14 @@ pub fn Model.captions(self) -> List<Text> {
     "c compact: {if @walk.requirements.favors_compact { "on" } else { "off" }} ",
     "n whole: {@walk.requirements.kept_whole?.name else "none"} ",
     "start: {@start_name()} ",
+    "m start here ",
     "space {if @is_paused { "resume" } else { "pause" }} ",
     "+- {pace_names[@pace]}\n",
   ]
 
   if @showing is :start { captions.push("This is the starting map, {@start_name()}.") }
   if @showing is :live and @is_paused { captions.push("Paused.") }
+  if @showing is not :extremes { captions.push(@notice else "within 5% of equal population") }
   captions
 }
 

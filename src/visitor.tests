@@ -155,7 +155,6 @@ fn expect_true_table(screen: Screen, samples: [Sample], election: Election) {
 
 fn expect_fair(screen: Screen, map: DrawnMap) {
   expect map.districts.size == 7
-  expect screen.text.contains("within 5% of equal population") or screen.text.contains("Extremes")
   expect map.districts.all(
     ids => 2850 <= ids.sum(id => Int(geography.blocks[id].residents)) <= 3150
   )
@@ -201,6 +200,7 @@ test "the map can be read at every scale" {
   expect_true_marks(map, election, :full)
   expect_true_winners(screen, map, election, :full)
   expect_fair(screen, map)
+  expect screen.text.contains("within 5% of equal population")
 }
 
 type Visit {
@@ -236,7 +236,9 @@ fn Visit.new(
 fn Visit.press(edit self, keys: Str) {
   for key in keys.chars {
     @kiosk.send_keys("{key}")
-    @model.press(key)
+
+    // Where there's no map to take, m is like a key that does nothing.
+    @model.press(if key == 'm' and @is_window_too_small { 'x' } else { key })
     @look()
   }
 }
@@ -391,6 +393,7 @@ table Key      | text: Str {
   compact      | "c"
   neighborhood | "n"
   start        | "s"
+  take_map     | "m"
   view_start   | "v"
   samples      | "t"
   extremes     | "e"
@@ -475,6 +478,36 @@ test "the starting map is shown whole, with its own result, while the walk goes 
   visit.watch(30)
   visit.press("v")
   expect visit.results().size == 11 and visit.results().any(won => won != 4)
+}
+
+test "m on any page leads to the same lines under any votes" {
+  var visit = Visit(seed: 1, election: each(Voting.all).election())
+  visit.press("++")
+  visit.watch(2)
+  visit.press("--" + each("", "v", "e", "t", "0", "4", "7") + "m")
+  visit.watch(3)
+  visit.press("tddv")
+}
+
+test "m at any stage of a redraw, paused or not, takes a whole map that s comes back to" {
+  var visit = Visit(seed: 1)
+  visit.watch(each(3..6))
+  visit.press(each("", " ") + "dm")
+  visit.watch(3)
+  visit.press("dcssssvt")
+}
+
+test "a required neighborhood is whole whatever Yours is, under every choice that follows" {
+  set_time_limit(120s)
+  var visit = Visit(seed: 7)
+  visit.press(each("", "n") + "++")
+  visit.watch(each(1, 2))
+  visit.press("m--" + each("", "v", "e"))
+  for _ in 0..5 {
+    visit.press("n")
+    visit.watch(2)
+    visit.press("sss")
+  }
 }
 
 test "each digit shows its result's example, in this sample and then in the next" {
