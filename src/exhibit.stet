@@ -142,6 +142,7 @@ pub fn Exhibit.new(
   require not starts.is_empty()
 
   claim identical(result.election, election)
+  claim identical(result.starts.from_town, starts) and result.starts.yours is none
 
   walk = Walk.new(starts[0].plan, Requirements {}, seed)
   tally = first_tally(walk, election)
@@ -187,6 +188,16 @@ pub fn Exhibit.visible_stage(self) -> Stage {
 pub fn Exhibit.apply(edit self, event: Event) {
   // No voter moves or changes sides.
   claim identical(@election, old @election)
+
+  // The town's starting maps never change.
+  claim identical(@starts.from_town, old @starts.from_town)
+
+  // Yours is the very map that was taken, and the walk begins there. It stays until another is.
+  claim match (event, old @page) {
+    (:take_map, :live_map) => @begins_at_yours(old @walk.plan)
+    (:take_map, :starting_map) => @begins_at_yours(old @walk.visited[0])
+    else => identical(@starts.yours, old @starts.yours)
+  }
 
   // Maps that were drawn under other requirements are never carried over.
   claim if @walk.requirements != old @walk.requirements {
@@ -236,6 +247,14 @@ pub fn Exhibit.apply(edit self, event: Event) {
     else => old @starts
   })
 
+  claim @page == match event {
+    :toggle_page(page) if page != old @page => page
+    :toggle_page(_) | :left_alone => Page.live_map
+    :toggle_figures if not (old @page).has_one_map() => Page.live_map
+    else => old @page
+  }
+
+  claim event is :toggle_figures | :left_alone or @shows_figures == old @shows_figures
   claim @pace == match event {
     :faster => Pace.all.get(Int(old @pace) + 1) else old @pace
     :slower => Pace.all.get(Int(old @pace) - 1) else old @pace
@@ -249,7 +268,7 @@ pub fn Exhibit.apply(edit self, event: Event) {
   }
 
   claim if event.begins_again(old @page) {
-    identical(@walk, restarted(old @walk, @start().plan, @walk.requirements))
+    identical(@walk, restarted(old @walk, @starts, @walk.requirements))
   } else {
     @walk.seed == old @walk.seed
   }
@@ -286,6 +305,13 @@ pub fn Exhibit.apply(edit self, event: Event) {
       favors_compact: not @walk.requirements.favors_compact,
     })
   }
+}
+
+spec fn Exhibit.begins_at_yours(self, taken: Plan) -> Bool {
+  @starts.is_at_yours()
+    and @starts.yours is some(yours)
+    and identical(yours.plan, taken)
+    and identical(@walk.visited, [taken])
 }
 
 // While two districts are merged, the walk's plan is the one from before.
@@ -326,19 +352,23 @@ fn Exhibit.advance(edit self, stages: Size) {
 }
 
 fn Exhibit.begin_again(edit self, starts: Starts, requirements: Requirements) {
+  claim @walk.requirements == requirements
+  claim identical(@walk, restarted(old @walk, @starts, @walk.requirements))
+  claim every earlier in old @shelf.tallies { @shelf.has_as_large_as(earlier) }
+
   @shelf.keep(@tally)
   @starts = starts.allowed_by(requirements)
   if @starts.position != starts.position and requirements.kept_whole is some(neighborhood) {
     @notice = :yours_splits(neighborhood)
   }
 
-  @walk.restart(@starts.chosen().plan, requirements)
+  @walk.restart(@starts.chosen().plan, requirements, @starts.pair_order())
   @tally = first_tally(@walk, @election)
   @gallery = first_gallery(@walk, @election)
 }
 
-fn restarted(take walk: Walk, start: Plan, requirements: Requirements) -> Walk {
-  walk.restart(start, requirements)
+fn restarted(take walk: Walk, starts: Starts, requirements: Requirements) -> Walk {
+  walk.restart(starts.chosen().plan, requirements, starts.pair_order())
   walk
 }
 
@@ -382,12 +412,14 @@ spec fn agree_apart_from_votes(one: Exhibit, other: Exhibit) -> Bool {
   identical(one.walk, other.walk)
     and identical(one.starts, other.starts)
     and one.neighborhoods == other.neighborhoods
+    and one.page == other.page
     and one.pace == other.pace
     and one.is_paused == other.is_paused
 }
 
 // A seed repeats its maps. However long a visitor takes, and whatever the pace, the pauses and the
-// pages, a choice begins the same walk as it would if the choices before it had been made at once.
+// pages, a choice begins the same walk as it would if the choices before it had been made at once,
+// with the same maps taken.
 pub fn timing_changes_no_walk(
   starts: List<StartingMap>,
   neighborhoods: List<Neighborhood>,
@@ -396,8 +428,6 @@ pub fn timing_changes_no_walk(
   earlier: [Event],
   choice: Event,
 ) -> ProofOnly<Bool> {
-  proved require choice.begins_again(:extremes)
-
   claim result
 
   var watched = Exhibit.new(starts, neighborhoods, votes, seed)
@@ -405,22 +435,31 @@ pub fn timing_changes_no_walk(
   for event in earlier {
     invariant agree_apart_from_time(watched, hurried)
 
-    spec earlier_walk = watched.walk
-    watched.apply(event)
-    if event.begins_again(:extremes) {
-      hurried.apply(event)
-      prove watched.walk.requirements.favors_compact == hurried.walk.requirements.favors_compact
-      prove watched.walk.requirements.kept_whole == hurried.walk.requirements.kept_whole
-      prove watched.walk.seed == hurried.walk.seed
-    } else {
-      prove watched.walk.seed == earlier_walk.seed
-      prove watched.walk.requirements == earlier_walk.requirements
-    }
+    _ = keep_in_step(edit watched, edit hurried, event)
   }
 
-  watched.apply(choice)
-  hurried.apply(choice)
-  proof_only(identical(watched.walk, hurried.walk))
+  is_choice = keep_in_step(edit watched, edit hurried, choice)
+  proof_only(not is_choice or identical(watched.walk, hurried.walk))
+}
+
+// Gives `watched` the event. If that begins a sample, it has `hurried` make the same choice, and
+// returns true.
+fn keep_in_step(edit watched: Exhibit, edit hurried: Exhibit, event: Event) -> Bool {
+  proved require agree_apart_from_time(watched, hurried)
+
+  claim result == event.begins_again(old watched.page)
+  claim agree_apart_from_time(watched, hurried)
+  claim if result { identical(watched.walk, hurried.walk) }
+
+  is_choice = event.begins_again(watched.page)
+  if is_choice and event is :take_map {
+    hurried.start_from(watched.offered_map())
+  } else if is_choice {
+    hurried.apply(event)
+  }
+
+  watched.apply(event)
+  is_choice
 }
 
 spec fn agree_apart_from_time(one: Exhibit, other: Exhibit) -> Bool {

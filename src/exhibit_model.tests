@@ -121,7 +121,7 @@ fn Model.begin_from(edit self, wanted: Size) {
   }
 
   start = @plan_of(@start)
-  @walk.restart(start, requirements)
+  @walk.restart(start, requirements, if @start == yours { :by_place } else { :by_number })
   @finished.push(replace(edit @sample, first_sample(start, requirements)))
 }
 

@@ -18,11 +18,20 @@ pub data Pair { first: District, second: District }
 
 pub fn Pair.has(self, district: District) -> Bool { district == @first or district == @second }
 
+// Which district of a pair comes first, which sways the random choices that follow. By place, it's
+// the one that has the earlier block, so the borders found don't depend on the districts' numbers.
+pub type PairOrder = by_number | by_place
+
 // The pair that merged, and the plan after it split again.
 pub data Redraw { pair: Pair, plan: Plan }
 
 // Returns none if it found no new border this time. `plan` has to meet the requirements already.
-pub fn find(plan: Plan, requirements: Requirements, edit rng: Rng) -> Redraw? {
+pub fn find(
+  plan: Plan,
+  requirements: Requirements,
+  edit rng: Rng,
+  order: PairOrder = :by_number,
+) -> Redraw? {
   // Blocks only move between the two districts that merged.
   claim if result is some(found) {
     moves_only_within(found.pair, plan.districts, found.plan.districts)
@@ -31,7 +40,7 @@ pub fn find(plan: Plan, requirements: Requirements, edit rng: Rng) -> Redraw? {
   claim if result is some(found) { identical(found.plan.town, plan.town) }
   claim if result is some(found) { keeps_whole(found.plan, requirements.kept_whole) }
 
-  pairs = neighboring_pairs(plan)
+  pairs = neighboring_pairs(plan, order)
   for _ in 0..pairs_per_redraw {
     pair = try rng.choice(pairs)
     is_in_first = find_split(plan, pair, requirements, edit rng) else continue
@@ -50,12 +59,17 @@ pub spec fn moves_only_within(pair: Pair, before: [District], after: [District])
   }
 }
 
-fn neighboring_pairs(plan: Plan) -> List<Pair> {
+fn neighboring_pairs(plan: Plan, order: PairOrder) -> List<Pair> {
+  ranks = List.filled_by(plan.town.district_count, district => match order {
+    :by_number => district
+    :by_place => plan.districts.find(district) else panic("a district has no blocks")
+  })
+
   var pairs = List<Pair>()
   for block, first in plan.districts {
     for neighbor in plan.town.neighbors[block] {
       second = plan.districts[neighbor]
-      if first < second { pairs.push_unique(Pair { first, second }) }
+      if ranks[first] < ranks[second] { pairs.push_unique(Pair { first, second }) }
     }
   }
 

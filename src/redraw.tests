@@ -83,3 +83,26 @@ test "keeping a neighborhood whole rules out no other plan of a small town" {
   reached = different_maps(plans_after(start, 20_000, 1, Requirements { kept_whole: corner }))
   expect reached == every_plan(town).filter(ids => ids[0] == ids[1] and ids[1] == ids[5])
 }
+
+test "by place, the borders found don't depend on how the districts are numbered" (
+  seed: u32,
+  favors_compact: Bool,
+) {
+  var rng = random.new(seed), numbers: List<District> = [0, 1, 2, 3, 4, 5, 6]
+  rng.shuffle(edit numbers)
+  plan = larkhaven.starting_maps()[seed % 3].plan
+  twin = Plan.check(plan.town, plan.districts.map(district => numbers[district]))
+
+  var twin_rng = copy rng
+  requirements = Requirements {
+    favors_compact,
+    kept_whole: larkhaven.neighborhoods().get(seed % 5),
+  }
+
+  (some(found), some(twin_found)) = (
+    find(plan, requirements, edit rng, :by_place),
+    find(twin, requirements, edit twin_rng, :by_place),
+  ) else panic("it found no new border")
+  expect twin_found.plan.districts == found.plan.districts.map(district => numbers[district])
+  expect twin_rng.next() == rng.next()
+}

@@ -2,7 +2,7 @@
 // everything that decides where lines are drawn.
 import random { Rng }
 import ./plan { Plan }
-import ./redraw { Pair, Redraw, moves_only_within }
+import ./redraw { Pair, PairOrder, Redraw, moves_only_within }
 import ./requirements { Requirements, keeps_whole }
 
 // While two districts are shown merged, the walk is still at the plan from before they merged.
@@ -17,6 +17,7 @@ pub type Walk {
   // What `rng` began from.
   pub readonly seed: i128,
   rng: Rng,
+  order: PairOrder,
 }
   claim @visited.size > 0 and identical(@visited[@visited.size - 1], @plan)
 
@@ -33,17 +34,29 @@ pub type Walk {
   claim every plan in @visited { keeps_whole(plan, @requirements.kept_whole) }
   claim if @stage is :merged(found) { keeps_whole(found.plan, @requirements.kept_whole) }
 
-pub fn Walk.new(take start: Plan, requirements: Requirements, seed: i128) -> Walk {
+pub fn Walk.new(
+  take start: Plan,
+  requirements: Requirements,
+  seed: i128,
+  order: PairOrder = :by_number,
+) -> Walk {
   require requirements.allow(start)
 
-  Walk { requirements, plan: start, visited: proof_only([start]), seed, rng: random.new(seed) }
+  Walk {
+    requirements,
+    plan: start,
+    visited: proof_only([start]),
+    seed,
+    rng: random.new(seed),
+    order,
+  }
 }
 
 // Begins another walk, which makes its own random choices. They follow from this walk's seed, and
 // not from how far it has got, since that depends on when a key was pressed.
-pub fn Walk.restart(edit self, take start: Plan, requirements: Requirements) {
+pub fn Walk.restart(edit self, take start: Plan, requirements: Requirements, order: PairOrder) {
   var seeds = random.new(@seed)
-  self = Walk.new(start, requirements, seeds.next())
+  self = Walk.new(start, requirements, seeds.next(), order)
 }
 
 // Moves on by one stage, and returns whether that arrived at the next plan.
@@ -54,7 +67,7 @@ pub fn Walk.advance(edit self) -> Bool {
   claim if old @stage is :merged(found) { @stage is :split(pair) and pair == found.pair }
 
   match @stage {
-    :settled => if redraw.find(@plan, @requirements, edit @rng) is some(found) {
+    :settled => if redraw.find(@plan, @requirements, edit @rng, @order) is some(found) {
       @stage = :merged(found)
     }
     :merged(found) => {

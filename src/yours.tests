@@ -235,3 +235,24 @@ test "m works as the very first key" {
   var kiosk = Kiosk()
   expect kiosk.press("m").contains("s start: Yours")
 }
+
+test "a seed draws the same maps after m takes the same map, whatever its letters were" {
+  set_time_limit(120s)
+  var early = Kiosk(seed: 7), late = Kiosk(seed: 7)
+  early.press("cd")
+  late.press("cd")
+  early.pause_at(8)
+  late.pause_at(14)
+  letters = Screen(late.frame()).map_of(geography).letters
+  expect drawn_map(edit early) == drawn_map(edit late)
+  expect Screen(early.frame()).map_of(geography).letters != letters
+
+  early.press("m")
+  late.press("m")
+  expect Screen(late.frame()).map_of(geography).letters == letters
+  for choice in ["", "c", "ssss"] {
+    early.press(choice)
+    late.press(choice)
+    for maps in 1..=20 { expect_same_at(edit early, edit late, maps) }
+  }
+}
