@@ -433,6 +433,7 @@ pub fn timing_changes_no_walk(
   var watched = Exhibit.new(starts, neighborhoods, votes, seed)
   var hurried = Exhibit.new(starts, neighborhoods, votes, seed)
   for event in earlier {
+    // The two stay alike in all that the next choice depends on.
     invariant agree_apart_from_time(watched, hurried)
 
     _ = keep_in_step(edit watched, edit hurried, event)
