@@ -44,6 +44,10 @@ fn main() {
   wait_for(terminal, edit screen, "picked for result and short border")
   terminal.add("3 ".bytes)
   wait_for(terminal, edit screen, "Paused")
+  terminal.add("mv".bytes)
+  wait_for(terminal, edit screen, "This is the starting map, Yours.")
+  terminal.add("vd ".bytes)
+  wait_for(terminal, edit screen, "in a sample of 1,")
   terminal.add("q".bytes)
 
   // Read to the end, since it can't end while the terminal's buffer is full.
