@@ -1,5 +1,5 @@
 # The Restless District Map
-A full-screen terminal exhibit. Two neighboring districts of Larkhaven, an invented town, merge and split again along a new border, over and over, while no voter moves or changes sides. A growing chart counts how many of the seven districts the Amber party wins on each map, with the starting map marked for comparison. Visitors can call up a map behind each bar, and check any map's districts against their figures.
+A full-screen terminal exhibit. Two neighboring districts of Larkhaven, an invented town, merge and split again along a new border, over and over, while no voter moves or changes sides. A growing chart counts how many of the seven districts the Amber party wins on each map, with the starting map marked for comparison. Visitors can call up a map behind each bar, check any map's districts against their figures, and start again from a map that strikes them.
 
     stet build
     tmp/main
@@ -14,7 +14,8 @@ It needs a UTF-8 terminal of at least 80 by 24, and grows to fit a larger one. I
 | `+` `-` | Changes the pace, from one map in about 3 seconds to over 100 a second |
 | `c` | Favors compact shapes, or stops favoring them |
 | `n` | Requires the next of four neighborhoods to stay whole, and then none |
-| `s` | Chooses the next of three starting maps |
+| `s` | Chooses the next starting map: Wards, Strips, Bands, and then Yours if there is one |
+| `m` | Makes the map on the screen the starting map, under the name Yours |
 | `v` | Shows the starting map, or goes back |
 | `t` | Shows this sample beside earlier ones, or goes back |
 | `0` to `7` | Shows the example on which Amber wins that many districts, or goes back |
@@ -22,7 +23,11 @@ It needs a UTF-8 terminal of at least 80 by 24, and grows to fit a larger one. I
 | `d` | Switches between the chart and the districts' figures |
 | `q` | Quits, unless the exhibit is unattended |
 
-A capital does just what its small letter does. `c`, `n` and `s` each begin the chart again, from the starting map. With `--seed`, pressing them in the same order gives the same series of maps, whenever you press them.
+A capital does just what its small letter does. `c`, `n`, `s` and `m` each begin the chart again, from the starting map. With `--seed`, pressing them in the same order gives the same series of maps, whenever you press them, so long as each `m` takes the same map.
+
+`m` takes the live map, or the starting map while `v` shows it. While two districts are merged, it takes the map from before. There's only one Yours, which lasts until `m` takes another or the program ends. It does nothing on the extremes or the table, which have no single map. Two rules also limit it:
+- `m` takes nothing on a digit's page. Examples are picked by their results, and votes must never influence the lines.
+- Yours can't be the start while it splits the neighborhood that has to stay whole. Wards is chosen in its place, and Yours is kept for later.
 
 The maps are drawn by *recombination*: a random tree joins the blocks of the merged districts, and is cut where both parts are fair-sized. Each map is close to the one before it, and some shapes come up more often than others. So a chart is only a sample, and doesn't give the odds over all possible maps.
 
@@ -33,7 +38,7 @@ At 80 columns, the chart's caption is cut short once a sample has 100 million ma
 ## Running unattended
 With `--unattended`, `q` and `Q` do nothing, and nor does Ctrl-Z. **Staff end the program with Ctrl-C,** or with a signal such as SIGTERM.
 
-When no key has been pressed for two minutes, the exhibit goes back to the live map and the chart, unpaused, at the steady pace. The requirements, the starting map, the walk, the chart's counts, the examples and the earlier samples carry on as they were. Without the option, a pause, a page, the figures or a pace last until they're changed.
+When no key has been pressed for two minutes, the exhibit goes back to the live map and the chart, unpaused, at the steady pace. The requirements, the starting map, Yours, the walk, the chart's counts, the examples and the earlier samples carry on as they were. Without the option, a pause, a page, the figures or a pace last until they're changed.
 
 ## How sure it is
 **Checked on every map, by checks that are proved to let no bad map through:**
@@ -45,18 +50,20 @@ That the search's maps pass these checks is only tested. So are the figure of 5%
 
 **Proved:**
 - Votes never influence the lines. Two exhibits that are set up alike, apart from their votes, draw the same maps from their first moment on, given the same keys and timer beats. The program sets one up with the town's own starting maps and neighborhoods, and with your seed or a random one.
-- A seed repeats its maps. The series that `c`, `n` or `s` begins doesn't depend on when those keys were pressed, or on the pace, the pauses or the pages.
+- A seed repeats its maps. The series that `c`, `n`, `s` or `m` begins doesn't depend on when those keys were pressed, or on the pace, the pauses or the pages, so long as each `m` takes the same map with the same letters.
+- Yours is block for block the map that was taken, until another is. That's the walk's latest map on the live page, and its first on the starting map's page. No other page gives one.
+- The town's starting maps never change. Yours gives way to the first of them just when it splits the required neighborhood.
 - An exhibit keeps the votes that it was given, and no resident moves during a walk.
 - A redraw moves blocks only between the two districts that merged.
 - The tally behind the chart counts each map of the current walk once, under its true result, and nothing else. The result that it marks is the starting map's.
 - Each result that has come up in the current walk has an example, and no other result does. It's the map of that walk that has its number, and has that result. No map of the walk with that result has a shorter border, and no earlier one has a border that's as short.
 - The two extremes are such examples, and no map of the walk has a result beyond them.
 - The residents and votes that are worked out for a district are those of its own blocks, and they add up to the town's.
-- A requirement stands until the visitor changes that very one. Changing one, or choosing a starting map, begins a new walk and a new tally, which is labeled with the walk's requirements. Pausing, or changing the pace, leaves the walk and the tally as they were. Turning to a page or to the figures changes nothing but what's shown.
+- A requirement stands until the visitor changes that very one. Changing one, or choosing or taking a starting map, begins a new walk and a new tally, which is labeled with the walk's requirements. Pausing, or changing the pace, leaves the walk and the tally as they were. Turning to a page or to the figures changes nothing but what's shown.
 - Going back after being left alone sets the live map and the chart, unpaused, at the steady pace, and changes nothing else. It has no bearing on the maps that a seed draws.
 - An earlier tally that's kept is just as it was last charted, and is never altered. The largest under each set of requirements is never lost, unless it had only its starting map.
 
-The proofs are about the exhibit's state. They stop short of the view, which turns keys and time into events and draws the screen. They also don't rule out a panic, and say nothing of an event that ends in one. So `stet prove` lists the assumptions that a step of the walk returns, as do beginning a walk and choosing the next neighborhood. If a step ever panicked, the screen would say so, and the map would stand still until `c`, `n` or `s` was pressed.
+The proofs are about the exhibit's state. They stop short of the view, which turns keys and time into events and draws the screen. They also don't rule out a panic, and say nothing of an event that ends in one. So `stet prove` lists the assumptions that a step of the walk returns, as do beginning a walk, choosing the next neighborhood and checking Yours against it. If a step ever panicked, the screen would say so, and the map would stand still until `c`, `n`, `s` or `m` was pressed.
 
 The compiler also holds the code to two limits in package.stet: only main can fetch Larkhaven's votes, and only the view can send the exhibit an event.
 
@@ -65,6 +72,7 @@ The compiler also holds the code to two limits in package.stet: only main can fe
 - That favoring compact shapes shortens the borders, by about a sixth, and still shortens them when a neighborhood stays whole.
 - The keys, the timer and all that's drawn, including the word "sample". A simulated visitor presses keys, races, walks away and resizes the window, and after each step reads back the districts, the marks, the chart with its lit bar, the letters and figures, the extremes, or the table of samples. That covers all six scales of the map, and the narrower one of the extremes.
 - That the screen shows the example that was asked for, that the figures are those of the map beside them, and each row's percentage and winner. The visitor works these out for itself.
+- That the map that `m` takes is the one that was drawn, and that its letters make no difference to the maps that follow.
 - That an unattended exhibit ignores `q`, and goes back two minutes after the last key.
 - That all but the water has a contrast of at least 3 to 1, in xterm's default 16 or 256 colors. The visitor checks that after each step too.
 - That the view gives the votes no way to sway the lines. Under four different elections, the visitor has to see the maps of a walk that was never given any votes.
@@ -73,11 +81,12 @@ The compiler also holds the code to two limits in package.stet: only main can fe
 | In src/ | What it has |
 |-|-|
 | town, plan, requirements | Blocks, the rules that every map keeps, and those that a visitor adds |
+| starts | The starting maps, with Yours, and which is chosen |
 | redraw, walk | One merge and split, and an endless series of them. Neither is given any votes |
 | election, figures | Who wins, and each district's residents and votes |
 | tally, gallery, shelf | The chart's counts, the examples, and earlier samples |
 | exhibit | The whole state, and what each event does to it |
 | view, *_view, palette | The screen and its keys |
 | larkhaven, larkhaven_votes | The town, its neighborhoods, its starting maps and its votes |
-| examples.tests | Known examples and extremes of known seeds |
+| examples.tests, yours.tests | Known examples, extremes and taken maps of known seeds |
 | visitor.tests, with kiosk, xterm, screen_reader and exhibit_model | The simulated visitor, with what runs the view, measures its colors, reads its screen and says what it should show |
