@@ -48,22 +48,34 @@ When no key has been pressed for two minutes, the exhibit goes back to the live 
 
 That the search's maps pass these checks is only tested. So are the figure of 5%, and reading the town from its drawings.
 
-**Proved:**
-- Votes never influence the lines. Two exhibits that are set up alike, apart from their votes, draw the same maps from their first moment on, given the same keys and timer beats. The program sets one up with the town's own starting maps and neighborhoods, and with your seed or a random one.
-- A seed repeats its maps. The series that `c`, `n`, `s` or `m` begins doesn't depend on when those keys were pressed, or on the pace, the pauses or the pages, so long as each `m` takes the same map with the same letters.
-- Yours is block for block the map that was taken, until another is. That's the walk's latest map on the live page, and its first on the starting map's page. No other page gives one.
-- The town's starting maps never change. Yours gives way to the first of them just when it splits the required neighborhood.
-- An exhibit keeps the votes that it was given, and no resident moves during a walk.
+**Proved, about the lines:**
+- Votes never influence the lines. With the same seed, and the same keys at the same moments, any other votes would give the same series of maps. A visitor can still choose a starting map for its result.
+- A seed repeats its maps. The series that `c`, `n`, `s` or `m` begins doesn't depend on when those keys were pressed, or on the pace, the pauses or the pages, so long as each `m` takes the same map with the same district letters.
+- The votes never change, and no resident moves during a sample.
 - A redraw moves blocks only between the two districts that merged.
-- The tally behind the chart counts each map of the current walk once, under its true result, and nothing else. The result that it marks is the starting map's.
-- Each result that has come up in the current walk has an example, and no other result does. It's the map of that walk that has its number, and has that result. No map of the walk with that result has a shorter border, and no earlier one has a border that's as short.
-- The two extremes are such examples, and no map of the walk has a result beyond them.
-- The residents and votes that are worked out for a district are those of its own blocks, and they add up to the town's.
-- A requirement stands until the visitor changes that very one. Changing one, or choosing or taking a starting map, begins a new walk and a new tally, which is labeled with the walk's requirements. Pausing, or changing the pace, leaves the walk and the tally as they were. Turning to a page or to the figures changes nothing but what's shown.
-- Going back after being left alone sets the live map and the chart, unpaused, at the steady pace, and changes nothing else. It has no bearing on the maps that a seed draws.
-- An earlier tally that's kept is just as it was last charted, and is never altered. The largest under each set of requirements is never lost, unless it had only its starting map.
 
-The proofs are about the exhibit's state. They stop short of the view, which turns keys and time into events and draws the screen. They also don't rule out a panic, and say nothing of an event that ends in one. So `stet prove` lists the assumptions that a step of the walk returns, as do beginning a walk, choosing the next neighborhood and checking Yours against it. If a step ever panicked, the screen would say so, and the map would stand still until `c`, `n`, `s` or `m` was pressed.
+**Proved, about the starting maps:**
+- The town's three starting maps never change.
+- `m` takes the sample's latest map on the live page, and the starting map while `v` shows it. It takes nothing on any other page.
+- Yours is block for block the map that `m` took, until it takes another.
+- Wards stands in for Yours only when Yours splits the required neighborhood, and always does then. It stays the start until `s` or `m` is pressed.
+
+**Proved, about the results:**
+- The chart's counts include each map of the current sample once, under its true result, and nothing else. The marked result is the starting map's.
+- Each result that has come up in the current sample has an example, and no other result does. It's the sample's map with that result and the shortest border, or the earliest of several as short, and it has the right map number.
+- The two extremes are the examples of Amber's fewest districts in the sample, and of its most.
+- A district's residents and votes are those of its own blocks, and the districts add up to the town.
+- An earlier sample that's kept has just the counts that it ended with. The largest under each set of requirements is always kept, unless it had only its starting map.
+
+**Proved, about the controls:**
+- A requirement stands until the visitor changes that very one.
+- Changing a requirement, or choosing or taking a starting map, begins a new sample, which is labeled with the requirements that its maps are drawn under.
+- Pausing, or changing the pace, leaves the sample as it was. Turning to a page or to the figures changes only what's shown.
+- Going back after being left alone brings up the live map and the chart, unpaused, at the steady pace. It changes no sample, requirement or starting map, and none of the maps that a seed draws.
+
+All of these proofs have two limits:
+- They cover what the exhibit holds, and what each action does to that. Reading the keys, keeping time and drawing the screen are only tested.
+- They don't rule out a panic, which is an internal error, and say nothing of an action that ends in one. `stet prove` lists what they assume will finish: a step of a redraw, beginning a sample, choosing the next neighborhood, and checking Yours against it. If a redraw ever panicked, the screen would say so, and the map would stand still until `c`, `n`, `s` or `m` was pressed.
 
 The compiler also holds the code to two limits in package.stet: only main can fetch Larkhaven's votes, and only the view can send the exhibit an event.
 
@@ -72,10 +84,11 @@ The compiler also holds the code to two limits in package.stet: only main can fe
 - That favoring compact shapes shortens the borders, by about a sixth, and still shortens them when a neighborhood stays whole.
 - The keys, the timer and all that's drawn, including the word "sample". A simulated visitor presses keys, races, walks away and resizes the window, and after each step reads back the districts, the marks, the chart with its lit bar, the letters and figures, the extremes, or the table of samples. That covers all six scales of the map, and the narrower one of the extremes.
 - That the screen shows the example that was asked for, that the figures are those of the map beside them, and each row's percentage and winner. The visitor works these out for itself.
-- That the map that `m` takes is the one that was drawn, and that its letters make no difference to the maps that follow.
+- That `m` takes the map on the screen. While the maps are moving, it can take one that isn't drawn yet, above all on a terminal that lags, so pause first to be sure.
+- That the district letters of the map that `m` takes make no difference to the maps that follow.
 - That an unattended exhibit ignores `q`, and goes back two minutes after the last key.
 - That all but the water has a contrast of at least 3 to 1, in xterm's default 16 or 256 colors. The visitor checks that after each step too.
-- That the view gives the votes no way to sway the lines. Under four different elections, the visitor has to see the maps of a walk that was never given any votes.
+- That the view gives the votes no way to sway the lines. Under four different elections, the visitor has to see the same maps as a search that was never given any votes.
 
 ## Where things are
 | In src/ | What it has |
