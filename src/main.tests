@@ -173,3 +173,65 @@ test "256 colors or more get the full palette, and NO_COLOR gets none" {
   // The first block of Wards is in a district that Teal wins.
   expect last_screen().map_of(larkhaven.geography()).blocks[0][0].style.background == fill
 }
+
+const paste_start = "\x1b[200~"
+const paste_end = "\x1b[201~"
+
+// Returns the exit code of a run with seed 7, which the keys have to end within this time.
+fn status_within(time: Duration, is_unattended: Bool) -> u8 {
+  Env.arguments = ["--seed", "7"]
+  if is_unattended { Env.arguments.push("--unattended") }
+  Signals.after(time, :term)
+  status = main()
+  expect Signals.exit_signal is none and Terminal.mode is :normal
+  expect Stdout.out.contains("\x1b[?1049l")
+  status
+}
+
+test "the keys work again after a paste with no end, whether it was sent or typed" {
+  run_as_written()
+  if each(false, true) {
+    for at, key in ["\x1b[", "2", "0", "0", "~"] { Stdin.after(1s + 500ms * at, key) }
+  } else {
+    Stdin.after(3s, paste_start)
+  }
+
+  (is_unattended, key, status): (Bool, Str, u8) = each((true, "\x03", 130), (false, "q", 0))
+  Stdin.after(6s, "t")
+  Stdin.after(7s, key)
+  expect status_within(7100ms, is_unattended) == status
+  expect last_screen().text.contains("Samples side by side.")
+}
+
+test "Ctrl-C ends the program at once in the middle of a paste" {
+  run_as_written()
+  Stdin.after(1s, "{paste_start}abc")
+  Stdin.after(1500ms, "\x03")
+  expect status_within(1600ms, is_unattended: true) == 130
+}
+
+test "a paste's text does nothing, whether its end comes late or in time" {
+  run_as_written()
+  Stdin.after(24300ms, " ")
+  Stdin.after(25s, "{paste_start}cnsq")
+  Stdin.after(28s, paste_end)
+  Stdin.after(29s, "{paste_start}cn")
+  (key, signs): (Str, List<Text>) = each(
+    ("", ["Paused.", "in a sample of 24 maps", " Any shape\n", "start: Wards"]),
+    ("t", ["Samples side by side."]),
+  )
+  Stdin.after(29500ms, "sq{paste_end}{key}")
+  Stdin.after(30s, "\x03")
+  expect status_within(30100ms, is_unattended: false) == 130
+  for sign in signs { expect last_screen().text.contains(sign) }
+}
+
+test "the two idle minutes start again when a paste with no end is over" {
+  run_as_written()
+  Stdin.after(10ms, " t")
+  Stdin.after(100s, paste_start + each("", "c"))
+  (time, is_back) = each((221900ms, false), (222100ms, true))
+  Stdin.after(time, "\x03")
+  expect status_within(time + 100ms, is_unattended: true) == 130
+  expect last_screen().text.contains("Samples side by side.") == not is_back
+}
