@@ -20,6 +20,7 @@
 13. Keeping or viewing examples never changes which maps are drawn or counted.
 14. Yours is block for block the map that I took, until I take another.
 15. The town's three starting maps never change.
+16. Whatever was typed or pasted, Ctrl-C ends the exhibit, and after two quiet seconds every key works.
 
 ## Other rules
 - The visitor chooses the starting map, from three that come with the town, and from Yours once `m` has taken one.
@@ -31,7 +32,9 @@
 - A pause keeps the chart, since it changes no requirement.
 - The population tolerance is 5% either side of an equal share of the residents.
 - Nobody wins a tied district, so it counts for neither side.
-- With `--unattended`, the screen never offers `q`, even when the window is too small. Every key starts the two minutes again, even one that does nothing, and so does a paste. Resizing the window doesn't.
+- With `--unattended`, the screen never offers `q`, even when the window is too small. Every key starts the two minutes again, even one that does nothing, and so does a paste when it's over, with or without its end. Resizing the window doesn't.
+- A Ctrl-C in pasted text ends the program too, since it can't be told from one that's pressed. So does Ctrl-Alt-C, which a terminal sends as Esc and Ctrl-C.
+- Input that arrives while the program is held up, as by a terminal that lags, counts as arriving when it's read. So it's still part of a paste that was under way.
 - The starting map counts as the first map of a sample. A map that's visited again is counted again, but a search that finds no new border counts nothing.
 - A map is counted when its new border appears. Two merged districts are a moment of the animation and not a map, so a pause shows the whole map from before they merged.
 - Each new sample makes its own random choices, so coming back to the same settings doesn't replay an earlier one.

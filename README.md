@@ -25,6 +25,8 @@ It needs a UTF-8 terminal of at least 80 by 24, and grows to fit a larger one. I
 
 A capital does just what its small letter does. `c`, `n`, `s` and `m` each begin the chart again, from the starting map. With `--seed`, pressing them in the same order gives the same series of maps, whenever you press them, so long as each `m` takes the same map.
 
+Pasted text does nothing. A paste with no end is over once nothing has arrived for two seconds, and whatever arrives later counts as typing, even if it's the rest of that paste. Ctrl-C always ends the program, even in the middle of a paste.
+
 `m` takes the live map, or the starting map while `v` shows it. While two districts are merged, it takes the map from before. There's only one Yours, which lasts until `m` takes another or the program ends. It does nothing on the extremes or the table, which have no single map. Two rules also limit it:
 - `m` takes nothing on a digit's page. Examples are picked by their results, and votes must never influence the lines.
 - Yours can't be the start while it splits the neighborhood that has to stay whole. Wards is chosen in its place, and Yours is kept for later.
@@ -86,6 +88,7 @@ The compiler also holds the code to two limits in package.stet: only main can fe
 - That the screen shows the example that was asked for, that the figures are those of the map beside them, and each row's percentage and winner. The visitor works these out for itself.
 - That `m` takes the map on the screen. While the maps are moving, it can take one that isn't drawn yet, above all on a terminal that lags, so pause first to be sure.
 - That the district letters of the map that `m` takes make no difference to the maps that follow.
+- That Ctrl-C always ends the program, that the keys work after two quiet seconds, and that a paste's text does nothing. The tests send broken keys and pastes at several speeds.
 - That an unattended exhibit ignores `q`, and goes back two minutes after the last key.
 - That all but the water has a contrast of at least 3 to 1, in xterm's default 16 or 256 colors. The visitor checks that after each step too.
 - That the view gives the votes no way to sway the lines. Under four different elections, the visitor has to see the same maps as a search that was never given any votes.
@@ -100,6 +103,7 @@ The compiler also holds the code to two limits in package.stet: only main can fe
 | tally, gallery, shelf | The chart's counts, the examples, and earlier samples |
 | exhibit | The whole state, and what each event does to it |
 | view, *_view, palette | The screen and its keys |
+| keyboard | Ending a paste that has no end, and letting nothing swallow Ctrl-C |
 | larkhaven, larkhaven_votes | The town, its neighborhoods, its starting maps and its votes |
 | examples.tests, yours.tests | Known examples, extremes and taken maps of known seeds |
 | visitor.tests, with kiosk, xterm, screen_reader and exhibit_model | The simulated visitor, with what runs the view, measures its colors, reads its screen and says what it should show |

@@ -7,6 +7,7 @@ import screen_io { ScreenIo }
 import terminal
 import extra/term_ui as ui
 import ./exhibit { Exhibit }
+import ./keyboard { Input, InputState, Keyboard }
 import ./larkhaven
 import ./larkhaven_votes
 import ./palette { Palette }
@@ -30,11 +31,15 @@ const time_to_stop = 5s
 fn run_on_screen(edit state: Exhibit, is_unattended: Bool) -> ui.Ending {
   (ending, received) = terminal.full_screen(time_to_stop, screen => with ScreenIo = screen.io() {
     setup = view.Setup { colors: Palette.for_terminal(ScreenIo.palette()), is_unattended }
-    ui.run(
-      edit state,
-      ui.Options { uses_mouse: false },
-      (edit draft, edit provider) => with ui.View = edit provider { view.show(edit draft, setup) },
-    )
+    with Input = InputState(), ScreenIo = Keyboard {} {
+      ui.run(
+        edit state,
+        ui.Options { uses_mouse: false },
+        (edit draft, edit provider) => with ui.View = edit provider {
+          view.show(edit draft, setup)
+        },
+      )
+    }
   })
 
   // If a signal stopped the program, it exits by that signal once main has returned.

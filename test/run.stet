@@ -44,6 +44,10 @@ fn main() {
   wait_for(terminal, edit screen, "picked for result and short border")
   terminal.add("3 ".bytes)
   wait_for(terminal, edit screen, "Paused")
+
+  // A paste with no end, which is longer than any one read, is over after two quiet seconds.
+  terminal.add("\x1b[200~{"cnsq".repeat(25_000)}".bytes)
+  _ = tasks.sleep(5s)
   terminal.add("mv".bytes)
   wait_for(terminal, edit screen, "This is the starting map, Yours.")
   terminal.add("vd ".bytes)
