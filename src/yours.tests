@@ -256,3 +256,81 @@ test "a seed draws the same maps after m takes the same map, whatever its letter
     for maps in 1..=20 { expect_same_at(edit early, edit late, maps) }
   }
 }
+
+// Returns the explanation that's on the screen, if there is one.
+fn explanation(edit kiosk: Kiosk) -> Text? {
+  copy kiosk.screen().lines().first_where(line => line.contains("Yours splits"))
+}
+
+fn splits(name: Str) -> Text {
+  "Yours splits {name}, which has to stay whole, so the start is Wards."
+}
+
+test "Wards only stands in, and Yours is back at the first n that it allows" {
+  var (kiosk, taken) = with_map_24()
+  steps: List<(Text, Text?)> = [
+    ("Wards 3", splits("Old Town")),
+    ("Yours 5", none),
+    ("Wards 3", splits("Cider Lane")),
+    ("Yours 5", none),
+    ("Yours 5", none),
+  ]
+
+  for (start, why) in steps {
+    expect kiosk.press("n").contains("sample of 1 map\n")
+    expect start_of(edit kiosk) == start and explanation(edit kiosk) == why
+    expect (drawn_map(edit kiosk) == taken) == (why is none)
+  }
+}
+
+fn map_after(keys: Str) -> Districts {
+  var fresh = Kiosk()
+  fresh.press(keys)
+  drawn_map(edit fresh)
+}
+
+test "Wards goes on standing in after c, and not after s or m" {
+  var (kiosk, taken) = with_map_24()
+  (keys, start, title, map) = each(
+    ("ncn", "Yours 5", "Compact", taken),
+    ("nsn", "Strips 4", "Any shape", map_after("s")),
+    ("nsssn", "Wards 3", "Any shape", map_after("")),
+    ("nmn", "Yours 3", "Any shape", map_after("")),
+  )
+  expect kiosk.press(keys).contains(" {title}, The Docks whole\n")
+  expect start_of(edit kiosk) == start and drawn_map(edit kiosk) == map
+  expect explanation(edit kiosk) is none
+}
+
+test "Wards goes on standing in after an m that takes nothing" {
+  var (kiosk, taken) = with_map_24()
+  page = each("e", "t", "3")
+  kiosk.press("n{page}m{page}n")
+  expect start_of(edit kiosk) == "Yours 5" and drawn_map(edit kiosk) == taken
+}
+
+test "Wards goes on standing in after the exhibit is left alone" {
+  var (kiosk, taken) = with_map_24(is_unattended: true)
+  kiosk.press("n")
+  expect kiosk.leave(125s).contains("space pause") and explanation(edit kiosk) is none
+
+  moving = drawn_map(edit kiosk)
+  kiosk.leave(1s)
+  expect drawn_map(edit kiosk) != moving and start_of(edit kiosk) == "Wards 3"
+  kiosk.press(" n")
+  expect start_of(edit kiosk) == "Yours 5" and drawn_map(edit kiosk) == taken
+}
+
+test "each n that leaves Wards standing in names its own neighborhood, and c names none" {
+  var kiosk = Kiosk(seed: 7)
+  kiosk.pause_at(12)  // This map splits all four.
+  kiosk.press("m")
+  for name in ["Old Town", "The Docks", "Cider Lane", "Heron Hill"] {
+    kiosk.press("n")
+    expect start_of(edit kiosk) == "Wards 3" and explanation(edit kiosk) == splits(name)
+    kiosk.press("c")
+    expect start_of(edit kiosk) == "Wards 3" and explanation(edit kiosk) is none
+  }
+
+  expect kiosk.press("n").contains("s start: Yours") and explanation(edit kiosk) is none
+}
