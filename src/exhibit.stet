@@ -2,7 +2,7 @@
 import ./election { Election }
 import ./gallery { Example, Gallery, gives_way }
 import ./plan { Plan, StartingMap }
-import ./requirements { Neighborhood, Requirements }
+import ./requirements { Neighborhood, Requirements, keeps_whole }
 import ./shelf { Shelf }
 import ./starts { Starts }
 import ./tally { Tally }
@@ -40,9 +40,12 @@ pub type Event =
   | toggle_page(Page)
   | toggle_figures
 
+fn Event.chooses_start(self, page: Page) -> Bool {
+  self is :next_start or (self is :take_map and page.offers_its_map())
+}
+
 fn Event.begins_again(self, page: Page) -> Bool {
-  self is :next_start | :toggle_compact | :next_neighborhood
-    or (self is :take_map and page.offers_its_map())
+  self is :toggle_compact | :next_neighborhood or @chooses_start(page)
 }
 
 // Why the last key didn't give the visitor the starting map that they might have expected.
@@ -370,6 +373,26 @@ fn Exhibit.begin_again(edit self, starts: Starts, requirements: Requirements) {
 fn restarted(take walk: Walk, starts: Starts, requirements: Requirements) -> Walk {
   walk.restart(starts.chosen().plan, requirements, starts.pair_order())
   walk
+}
+
+// The starting map that a visitor chose is the start whenever it meets the requirements, whatever
+// has happened since, until they choose another.
+pub fn a_chosen_start_lasts(take state: Exhibit, choice: Event, later: [Event]) -> ProofOnly<Bool> {
+  proved require choice.chooses_start(state.page)
+
+  claim result
+
+  state.apply(choice)
+  chosen = copy state.start()
+  for event in later {
+    if event.chooses_start(state.page) { break }
+    state.apply(event)
+  }
+
+  proof_only(
+    identical(state.start(), chosen)
+      or not keeps_whole(chosen.plan, state.walk.requirements.kept_whole)
+  )
 }
 
 // Votes never influence where lines are drawn. Two exhibits that are set up alike, apart from their

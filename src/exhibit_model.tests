@@ -35,6 +35,8 @@ pub type Model {
   since_last_key: Duration = 0s,
   // Every c and n that has been pressed.
   choices: Text = "",
+  // The starting map that the visitor chose, and the one that the sample began from.
+  chosen: Size = wards,
   start: Size = wards,
   yours: Plan? = none,
   // What the screen says in place of the line about connected districts.
@@ -78,9 +80,13 @@ pub fn Model.press(edit self, key: Char) {
     'd' => @has_figures = not @has_figures
     'c' | 'n' => {
       @choices.push_char(key)
-      @begin_from(@start)
+      @begin_from(@chosen)
+      if key == 'c' { @notice = none }
     }
-    's' => @begin_from((@start + 1) % if @yours is none { 3 } else { 4 })
+    's' => {
+      @begin_from((@start + 1) % if @yours is none { 3 } else { 4 })
+      @chosen = @start
+    }
     'm' => match @showing {
       :live => @take_map(@walk.plan)
       :start => @take_map(@plan_of(@start))
@@ -104,7 +110,7 @@ fn Model.plan_of(self, start: Size) -> Plan {
 }
 
 fn Model.take_map(edit self, plan: Plan) {
-  @yours = plan
+  (@yours, @chosen) = (plan, yours)
   @begin_from(yours)
 }
 

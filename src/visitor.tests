@@ -443,6 +443,36 @@ test "every map on the screen is fair, and the chart counts just those" (
   }
 }
 
+table Choice   | keys: Str {
+  neighborhood | "n"
+  two_along    | "nn"
+  compact      | "c"
+  start        | "s"
+  take_map     | "m"
+  view_start   | "v"
+  extremes     | "e"
+  samples      | "t"
+}
+
+type Choices = List<Choice> where it.size <= 10
+
+test "the start is the visitor's choice whenever that meets the requirements" (
+  seed: u32,
+  choices: Choices,
+) {
+  set_time_limit(120s)
+  var visit = Visit(seed)
+  visit.press("++")
+  visit.watch(1)  // After a race, a map nearly always splits some neighborhood.
+  visit.press("--m")
+  for choice in choices {
+    visit.press(choice.keys)
+    visit.watch(2)
+  }
+
+  visit.press("nnnnn")
+}
+
 // Most generated visits are short, so the tests below go to the places that those seldom reach.
 
 test "the lit bar follows the map away from the starting result, at every scale" {
