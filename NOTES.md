@@ -1,8 +1,7 @@
 # Notes
 
 ## Open questions
-1. **Should `m` take an example?** The ticket has it take any single map on the screen. But the program picks an example by its result, so the votes would choose where the next lines are drawn from, and `6` then `m` would lead to other maps under other votes. That breaks rules 4 and 13, so `m` takes nothing on a digit's page. If choosing an example should count as the visitor's own doing, both rules need an exception.
-2. **What should give way when Yours splits a neighborhood that's required?** It can't be the start then, by rule 5, and can't be mended, by rule 14. For now the start goes to Wards. `n` could skip that neighborhood instead.
+None.
 
 ## Rules that must always hold
 1. Every block belongs to exactly one district.
@@ -21,12 +20,14 @@
 14. Yours is block for block the map that I took, until I take another.
 15. The town's three starting maps never change.
 16. Whatever was typed or pasted, Ctrl-C ends the exhibit, and after two quiet seconds every key works.
+17. The starting map that I chose is the start whenever it meets the requirements, until I choose another.
 
 ## Other rules
 - The visitor chooses the starting map, from three that come with the town, and from Yours once `m` has taken one.
 - `m` takes the live map, or the starting map while that's shown. While two districts are merged, it takes the map from before. It does nothing on the extremes or the table, or while the window is too small to show a map.
 - On a digit's page, `m` takes nothing and says why. That's so even while the live map stands in for the example, since the votes decide how long it does.
-- While Yours splits the required neighborhood, Wards is the start in its place, whether `n` or `s` led there, and the screen says why. Yours is kept, and `s` reaches it again under a requirement that it meets.
+- The screen says which neighborhood Yours splits after each `n` that leaves Wards standing in, and after an `s` that passes over Yours. It doesn't after `c`.
+- An `m` that takes nothing chooses nothing, so Wards goes on standing in.
 - Each of those two explanations replaces the line about connected districts, until the next key that's offered, or until an unattended exhibit is left alone. The extremes have no room for one.
 - Two maps with the same borders are the same map to `m` and to a seed, even if their districts have different letters.
 - A pause keeps the chart, since it changes no requirement.

@@ -29,7 +29,7 @@ Pasted text does nothing. A paste with no end is over once nothing has arrived f
 
 `m` takes the live map, or the starting map while `v` shows it. While two districts are merged, it takes the map from before. There's only one Yours, which lasts until `m` takes another or the program ends. It does nothing on the extremes or the table, which have no single map. Two rules also limit it:
 - `m` takes nothing on a digit's page. Examples are picked by their results, and votes must never influence the lines.
-- Yours can't be the start while it splits the neighborhood that has to stay whole. Wards is chosen in its place, and Yours is kept for later.
+- Yours can't be the start while it splits the neighborhood that has to stay whole. If `n` leads there, Wards only stands in, and Yours is the start again at the first `n` that leads to a neighborhood that it keeps whole, or to none. Pressing `s`, or taking a map with `m`, is a new choice, which ends that. `s` passes over Yours while it can't be the start, and Wards is then the visitor's own choice.
 
 The maps are drawn by *recombination*: a random tree joins the blocks of the merged districts, and is cut where both parts are fair-sized. Each map is close to the one before it, and some shapes come up more often than others. So a chart is only a sample, and doesn't give the odds over all possible maps.
 
@@ -60,7 +60,8 @@ That the search's maps pass these checks is only tested. So are the figure of 5%
 - The town's three starting maps never change.
 - `m` takes the sample's latest map on the live page, and the starting map while `v` shows it. It takes nothing on any other page.
 - Yours is block for block the map that `m` took, until it takes another.
-- Wards stands in for Yours only when Yours splits the required neighborhood, and always does then. It stays the start until `s` or `m` is pressed.
+- The map that the visitor chose with `s` or `m` is the start whenever it meets the requirements, until they choose another.
+- While their choice is Yours, Wards stands in only when Yours splits the required neighborhood, and always does then.
 
 **Proved, about the results:**
 - The chart's counts include each map of the current sample once, under its true result, and nothing else. The marked result is the starting map's.

@@ -51,6 +51,10 @@ fn Event.begins_again(self, page: Page) -> Bool {
 // Why the last key didn't give the visitor the starting map that they might have expected.
 pub type Notice = example_not_taken | yours_splits(Neighborhood)
 
+fn why_yours_is_barred(requirements: Requirements) -> Notice {
+  :yours_splits(requirements.kept_whole else panic("only a neighborhood can bar Yours"))
+}
+
 pub type Exhibit {
   starts: Starts,
   neighborhoods: List<Neighborhood>,
@@ -76,9 +80,12 @@ pub type Exhibit {
   claim @tally.counts.sum() == @walk.visited.size
 
   // The marked result is that of the chosen starting map, which is where this walk began.
-  claim @walk.visited.size > 0 and identical(@walk.visited[0], @starts.chosen().plan)
+  claim @walk.visited.size > 0 and identical(@walk.visited[0], @starts.current().plan)
   claim @tally.start_seats
     == @election.amber_majorities(@walk.visited[0], @walk.visited[0].town.district_count)
+
+  // Yours is barred just while it splits the neighborhood that this walk keeps whole.
+  claim @starts.is_in_step_with(@walk.requirements)
 
   // The chart names the requirements that its maps were drawn under.
   claim @tally.requirements == @walk.requirements
@@ -163,7 +170,7 @@ fn first_gallery(walk: Walk, election: Election) -> Gallery {
   gallery
 }
 
-pub fn Exhibit.start(self) -> read StartingMap { @starts.chosen() }
+pub fn Exhibit.start(self) -> read StartingMap { @starts.current() }
 
 // Returns the examples of Amber's fewest seats and of its most, which may be the same one.
 pub fn Exhibit.extremes(self) -> (Example, Example) {
@@ -244,7 +251,7 @@ pub fn Exhibit.apply(edit self, event: Event) {
   // these, the proofs that compare two exhibits needn't look at the code below.
   claim @neighborhoods == old @neighborhoods
   claim identical(@starts, match event {
-    :next_start => (old @starts).next().allowed_by(@walk.requirements)
+    :next_start => (old @starts).next()
     :next_neighborhood => (old @starts).allowed_by(@walk.requirements)
     :take_map if old @page.offers_its_map() => (old @starts).with_yours((old self).offered_map())
     else => old @starts
@@ -298,11 +305,16 @@ pub fn Exhibit.apply(edit self, event: Event) {
     :toggle_figures => (@page, @shows_figures) = (:live_map, true)
     :faster => @pace = Pace.all.get(Int(@pace) + 1) else @pace
     :slower => @pace = Pace.all.get(Int(@pace) - 1) else @pace
-    :next_start => @begin_again(@starts.next(), @walk.requirements)
+    :next_start => {
+      if @starts.next_skips_yours() { @notice = why_yours_is_barred(@walk.requirements) }
+      @begin_again(@starts.next(), @walk.requirements)
+    }
     :take_map if @page.offers_its_map() => @start_from(@offered_map())
     :take_map => if @page is :example(_) { @notice = :example_not_taken }
-    :next_neighborhood =>
+    :next_neighborhood => {
       @begin_again(@starts, Requirements { ..@walk.requirements, kept_whole: @next_neighborhood() })
+      if @starts.has_stand_in() { @notice = why_yours_is_barred(@walk.requirements) }
+    }
     :toggle_compact => @begin_again(@starts, Requirements {
       ..@walk.requirements,
       favors_compact: not @walk.requirements.favors_compact,
@@ -361,17 +373,13 @@ fn Exhibit.begin_again(edit self, starts: Starts, requirements: Requirements) {
 
   @shelf.keep(@tally)
   @starts = starts.allowed_by(requirements)
-  if @starts.position != starts.position and requirements.kept_whole is some(neighborhood) {
-    @notice = :yours_splits(neighborhood)
-  }
-
-  @walk.restart(@starts.chosen().plan, requirements, @starts.pair_order())
+  @walk.restart(@starts.current().plan, requirements, @starts.pair_order())
   @tally = first_tally(@walk, @election)
   @gallery = first_gallery(@walk, @election)
 }
 
 fn restarted(take walk: Walk, starts: Starts, requirements: Requirements) -> Walk {
-  walk.restart(starts.chosen().plan, requirements, starts.pair_order())
+  walk.restart(starts.current().plan, requirements, starts.pair_order())
   walk
 }
 
@@ -385,6 +393,9 @@ pub fn a_chosen_start_lasts(take state: Exhibit, choice: Event, later: [Event]) 
   state.apply(choice)
   chosen = copy state.start()
   for event in later {
+    // Only the start changes with the requirements, and never the choice.
+    invariant state.starts.has_chosen(chosen)
+
     if event.chooses_start(state.page) { break }
     state.apply(event)
   }

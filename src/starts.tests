@@ -10,7 +10,7 @@ fn two_starts() -> Starts {
 fn names_in_turn(take starts: Starts) -> List<Text> {
   var names = List<Text>()
   for _ in 0..4 {
-    names.push(starts.chosen().name)
+    names.push(starts.current().name)
     starts = starts.next()
   }
 
@@ -22,7 +22,7 @@ test "Yours comes after the town's maps, and another replaces it" {
 
   starts = two_starts().with_yours(plan_of("1 2\n1 2")).next().with_yours(plan_of("2 1\n2 1"))
   expect names_in_turn(starts) == ["Yours", "First", "Second", "Yours"]
-  expect starts.chosen().plan.districts == [1, 0, 1, 0]
+  expect starts.current().plan.districts == [1, 0, 1, 0]
 }
 
 test "Yours gives way only while it splits the required neighborhood, and is kept" {
@@ -31,6 +31,9 @@ test "Yours gives way only while it splits the required neighborhood, and is kep
 
   columns = two_starts().with_yours(plan_of("1 2\n1 2"))
   expect columns.allowed_by(Requirements { favors_compact: true }).is_at_yours()
-  expect names_in_turn(columns.allowed_by(top_row)) == ["First", "Second", "Yours", "First"]
-  expect columns.next().next().allowed_by(top_row).chosen().name == "Second"
+  expect names_in_turn(columns.allowed_by(top_row)) == ["First", "Second", "First", "Second"]
+  expect names_in_turn(columns.allowed_by(top_row).next().allowed_by(Requirements {}))
+    == ["Second", "Yours", "First", "Second"]
+  expect columns.allowed_by(top_row).allowed_by(Requirements {}).is_at_yours()
+  expect columns.next().next().allowed_by(top_row).current().name == "Second"
 }
