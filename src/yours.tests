@@ -334,3 +334,18 @@ test "each n that leaves Wards standing in names its own neighborhood, and c nam
 
   expect kiosk.press("n").contains("s start: Yours") and explanation(edit kiosk) is none
 }
+
+test "the extremes say why the start changed, in place of the legend" {
+  var (kiosk, taken) = with_map_24()
+  legend = kiosk.press("e").lines()[21]
+  expect legend.starts_with("Who leads each block")
+
+  lines = kiosk.press("n").lines()
+  expect lines[20].starts_with("Map 1: ● Amber 3  ▲ Teal 4") and lines[21] == splits("Old Town")
+  expect Screen(kiosk.frame()).halves().0.map_of(geography).districts == map_after("")
+
+  screen = kiosk.press("n")
+  expect screen.lines()[20].starts_with("Map 1: ● Amber 5  ▲ Teal 2")
+    and screen.lines()[21] == legend
+  expect Screen(kiosk.frame()).halves().0.map_of(geography).districts == taken
+}
