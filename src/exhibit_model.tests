@@ -39,7 +39,7 @@ pub type Model {
   chosen: Size = wards,
   start: Size = wards,
   yours: Plan? = none,
-  // What the screen says in place of the line about connected districts.
+  // What the screen has to explain, on any page.
   pub readonly notice: Text? = none,
 }
 
@@ -123,7 +123,8 @@ fn Model.begin_from(edit self, wanted: Size) {
   @start = wanted
   if requirements.kept_whole is some(kept)
       and not grouped(@plan_of(wanted).districts).any(ids => kept.blocks.all(id => ids.has(id))) {
-    (@start, @notice) = (wards, "Yours splits {kept.name}, which has to stay whole")
+    @start = wards
+    @notice = "Yours splits {kept.name}, which has to stay whole, so the start is Wards."
   }
 
   start = @plan_of(@start)
@@ -171,7 +172,12 @@ pub fn Model.captions(self) -> List<Text> {
 
   if @showing is :start { captions.push("This is the starting map, {@start_name()}.") }
   if @showing is :live and @is_paused { captions.push("Paused.") }
-  if @showing is not :extremes { captions.push(@notice else "within 5% of equal population") }
+  if @notice is some(notice) {
+    captions.push(notice)
+  } else if @showing is not :extremes {
+    captions.push("within 5% of equal population")
+  }
+
   captions
 }
 

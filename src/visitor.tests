@@ -335,7 +335,7 @@ fn Visit.look_at_extreme(self, screen: Screen, half: Screen, seats: Size) {
   teal = map.districts.count(ids => amber_lead(@election, ids) < 0)
   expect half.text.contains("Map {number.with_commas()}: ● Amber {seats}  ▲ Teal {teal}")
   expect_true_marks(map, @election, colors)
-  expect_marks_explained(screen, map)
+  if @model.notice is none { expect_marks_explained(screen, map) }
   expect_true_fills(map, @election, colors)
   expect_fair(screen, map)
 }
@@ -538,6 +538,21 @@ test "a required neighborhood is whole whatever Yours is, under every choice tha
     visit.watch(2)
     visit.press("sss")
   }
+}
+
+test "every page explains a change of start, in any window, until the next key or the idle time" {
+  set_time_limit(120s)
+  var visit = Visit(seed: 7, is_unattended: true)
+  visit.resize(each(windows[0], windows[2], windows[5]))
+  visit.press("++")
+  visit.watch(2)
+  visit.press("m" + each("", "v", "e", "t", "3", "d") + "nx")
+  visit.watch(1)
+  expect visit.model.notice is not none
+
+  visit.press("csss")
+  expect visit.model.notice is not none
+  visit.look_after(2m)
 }
 
 test "each digit shows its result's example, in this sample and then in the next" {
