@@ -28,7 +28,7 @@ None.
 - On a digit's page, `m` takes nothing and says why. That's so even while the live map stands in for the example, since the votes decide how long it does.
 - The screen says which neighborhood Yours splits after each `n` that leaves Wards standing in, and after an `s` that passes over Yours. It doesn't after `c`.
 - An `m` that takes nothing chooses nothing, so Wards goes on standing in.
-- Each of those two explanations replaces the line about connected districts, until the next key that's offered, or until an unattended exhibit is left alone. The extremes have no room for one.
+- An explanation about `m` or Yours replaces the line about connected districts, until the next key that's offered, or until an unattended exhibit is left alone. The extremes don't have that line, so there it replaces the legend.
 - Two maps with the same borders are the same map to `m` and to a seed, even if their districts have different letters.
 - A pause keeps the chart, since it changes no requirement.
 - The population tolerance is 5% either side of an equal share of the residents.

@@ -200,10 +200,14 @@ fn narration(state: Exhibit) -> Text {
 fn footer(state: Exhibit, setup: Setup) {
   muted = palette.ink(palette.muted)
   legend = "Who leads each block of Larkhaven: ● ▲ by a lot, • ▴ by a little. = is a tie."
-  ui.label(if state.page is :samples { "" } else { legend }, style: muted)
 
-  // On the extremes, the captions have taken this line's room.
-  if state.page is not :extremes { rule_line(state) }
+  // On the extremes, the captions leave room for only one of these lines.
+  is_extremes = state.page is :extremes
+  if not is_extremes or state.notice is none {
+    ui.label(if state.page is :samples { "" } else { legend }, style: muted)
+  }
+
+  if not is_extremes or state.notice is not none { rule_line(state) }
 
   requirements = state.walk.requirements
   key_hints([
