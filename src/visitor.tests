@@ -151,6 +151,12 @@ fn expect_true_table(screen: Screen, samples: [Sample], election: Election) {
 
   expect screen.text.contains("Districts won by Amber, as a share of each sample")
   expect screen.text.contains("These are only samples")
+
+  // Wherever samples can be compared, the next line warns against reading much into a difference.
+  lines = screen.text.lines()
+  at = lines.find_where(line => line.contains("▶ marks the")) else panic("▶ isn't explained")
+  expect lines[at + 1].trim()
+    == "Even large samples under the same requirements can differ by 10 points or more."
 }
 
 fn expect_fair(screen: Screen, map: DrawnMap) {
