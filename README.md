@@ -31,7 +31,7 @@ Pasted text does nothing. A paste with no end is over once nothing has arrived f
 - `m` takes nothing on a digit's page. Examples are picked by their results, and votes must never influence the lines.
 - Yours can't be the start while it splits the neighborhood that has to stay whole. If `n` leads there, Wards only stands in, and Yours is the start again at the first `n` that leads to a neighborhood that it keeps whole, or to none. Pressing `s`, or taking a map with `m`, is a new choice, which ends that. `s` passes over Yours while it can't be the start, and Wards is then the visitor's own choice.
 
-The maps are drawn by *recombination*: a random tree joins the blocks of the merged districts, and is cut where both parts are fair-sized. Each map is close to the one before it, and some shapes come up more often than others. So a chart is only a sample, and doesn't give the odds over all possible maps.
+The maps are drawn by *recombination*: a random tree joins the blocks of the merged districts, and is cut where both parts are fair-sized. Each map is close to the one before it, and some shapes come up more often than others. So a chart is only a sample, and doesn't give the odds over all possible maps. Even large samples under the same requirements can differ by 10 points or more, as the table says, so a difference between two of its rows needn't be the effect of a requirement.
 
 An *example* is the map with the shortest border, of those in the current sample that have its result. A border's length is the number of block sides between different districts. Until a result has come up, its key shows the live map. The figures give each district's residents, their difference from an equal share, its votes and its winner, under the letter that's drawn in it.
 

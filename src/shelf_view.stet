@@ -32,7 +32,10 @@ pub fn show(current: Tally, shelf: Shelf) {
     "▶ marks the starting map. These are only samples, and are never added together.",
     style: muted,
   )
-  ui.label("")
+  ui.label(
+    "Even large samples under the same requirements can differ by 10 points or more.",
+    style: muted,
+  )
 }
 
 fn sample_row(tally: Tally) {
