@@ -2,7 +2,7 @@
 import ./exhibit_model { Model }
 import ./kiosk { Kiosk }
 import ./larkhaven
-import ./screen_reader { Districts, Screen }
+import ./screen_reader { Districts }
 
 const geography = larkhaven.geography()
 
@@ -14,16 +14,14 @@ fn map_number(number: Size, seed: Int = 7, keys: Str = "") -> Districts {
   model.sample.maps[number - 1]
 }
 
-fn drawn_map(edit kiosk: Kiosk) -> Districts { Screen(kiosk.frame()).map_of(geography).districts }
-
 fn shows_example(edit kiosk: Kiosk, number: Size) -> Bool {
   kiosk.screen().contains("Map {number}, picked for result and short border.")
-    and drawn_map(edit kiosk) == map_number(number)
+    and kiosk.districts() == map_number(number)
 }
 
 // The left map and its caption come first.
 fn expect_extremes(edit kiosk: Kiosk, captions: [Str; 2], maps: [Districts; 2]) {
-  (left, right) = Screen(kiosk.frame()).halves()
+  (left, right) = kiosk.read_screen().halves()
   for side, half in [left, right] {
     expect half.text.contains(captions[side]) and half.map_of(geography).districts == maps[side]
   }
@@ -32,9 +30,9 @@ fn expect_extremes(edit kiosk: Kiosk, captions: [Str; 2], maps: [Districts; 2]) 
 test "a digit shows the example of its result, and then goes back to the live map" {
   var kiosk = Kiosk(seed: 7)
   live = kiosk.pause_at(20)
-  expect drawn_map(edit kiosk) == map_number(20)
+  expect kiosk.districts() == map_number(20)
   expect kiosk.press("4").contains("Amber 4 ● ● ● ● ▲ ▲ ▲ 3 Teal") and shows_example(edit kiosk, 17)
-  expect Screen(kiosk.frame()).chart().filter(row => row.is_bold).map(row => row.seats) == [4]
+  expect kiosk.read_screen().chart().filter(row => row.is_bold).map(row => row.seats) == [4]
   expect map_number(19) != map_number(17)
 
   wards = kiosk.press("3")
@@ -46,7 +44,7 @@ test "a result that hasn't come up is shown when it does, and then at each short
   var kiosk = Kiosk(seed: 7)
   kiosk.pause_at(20)
   expect kiosk.press("5").contains("So far, no map in this sample has Amber winning 5.")
-  expect drawn_map(edit kiosk) == map_number(20)
+  expect kiosk.districts() == map_number(20)
   expect kiosk.pause_at(22).contains("no map in this sample")
   for (maps, number) in [(23, 23), (24, 24), (253, 24), (254, 254), (255, 255)] {
     expect kiosk.pause_at(maps).contains("in a sample of {maps} maps")
@@ -77,7 +75,7 @@ test "the extremes give their sample, and a new sample has only its starting map
   captions = ["Map 170: ● Amber 1  ▲ Teal 6", "Map 12: ● Amber 4  ▲ Teal 3"]
   expect_extremes(edit kiosk, captions, [map_number(170, keys: "n"), map_number(12, keys: "n")])
 
-  screen = Screen(kiosk.frame())
+  screen = kiosk.read_screen()
   expect screen.words_beside_maps()
     == "A sample of 200 maps"
       + " ◀ Fewest for Amber 11 maps had this result Most for Amber ▶ 34 maps had this result"
@@ -90,7 +88,7 @@ test "the extremes give their sample, and a new sample has only its starting map
   }
 
   expect kiosk.press("n").contains("Only one result so far")
-  (wards, rest) = Screen(kiosk.frame()).halves()
+  (wards, rest) = kiosk.read_screen().halves()
   expect wards.map_of(geography).districts == map_number(1) and not rest.has_map()
   expect wards.map_of(geography).shaded == larkhaven.neighborhoods()[1].blocks
 }
@@ -104,14 +102,14 @@ test "an unattended exhibit goes back to the live map and the chart, and keeps i
   kiosk.press(" ")
   kiosk.wait(stages)
   example = kiosk.press(" d2")
-  expect shows_example(edit kiosk, 111) and Screen(kiosk.frame()).figures().size == 7
+  expect shows_example(edit kiosk, 111) and kiosk.read_screen().figures().size == 7
   expect kiosk.leave(119s) == example
 
   expect kiosk.leave(2s).contains("in a sample of {maps} maps")
-  screen = Screen(kiosk.frame())
+  screen = kiosk.read_screen()
   expect screen.figures().is_empty() and screen.map_of(geography).letters.is_empty()
   expect kiosk.leave(50ms).contains("in a sample of 201 maps")
-  expect kiosk.press(" ").contains("Paused.") and drawn_map(edit kiosk) == map_number(201)
+  expect kiosk.press(" ").contains("Paused.") and kiosk.districts() == map_number(201)
 
   kiosk.press("2")
   expect shows_example(edit kiosk, 111)
@@ -135,7 +133,7 @@ test "looking at examples and figures changes no map that's drawn or counted" {
   busy.press("tdd")
   var both = [untouched, busy]
   for edit kiosk in both {
-    expect Screen(kiosk.frame()).chart().map(row => row.count) == [0, 0, 10, 120, 121, 47, 2, 0]
+    expect kiosk.read_screen().chart().map(row => row.count) == [0, 0, 10, 120, 121, 47, 2, 0]
     kiosk.press("e")
     captions = ["Map 26: ● Amber 2  ▲ Teal 5", "Map 59: ● Amber 6  ▲ Teal 1"]
     expect_extremes(edit kiosk, captions, [map_number(26, seed: 3), map_number(59, seed: 3)])

@@ -1,6 +1,4 @@
 import ./kiosk { Kiosk }
-import ./larkhaven
-import ./screen_reader { Screen }
 
 const wards: List<Text> = [
   "2,984 -0.5% 1,102 1,127 ▲",
@@ -13,7 +11,7 @@ const wards: List<Text> = [
 ]
 
 fn rows_on(edit kiosk: Kiosk) -> List<Text> {
-  Screen(kiosk.frame()).figures().map(row => row.words.join(" "))
+  kiosk.read_screen().figures().map(row => row.words.join(" "))
 }
 
 test "d shows the figures of Wards, and then the chart again" {
@@ -42,13 +40,13 @@ test "the figures are those of the live map, an example or the starting map, whi
 test "a letter stays put through a merge, and until its own district is redrawn" {
   var kiosk = Kiosk(seed: 7)
   kiosk.press("nd")
-  var before = Screen(kiosk.frame()).map_of(larkhaven.geography())
+  var before = kiosk.drawn_map()
   for _ in 0..20 {
     expect kiosk.wait(1).contains("districts merge")
-    expect Screen(kiosk.frame()).map_of(larkhaven.geography()).letters == before.letters
+    expect kiosk.drawn_map().letters == before.letters
 
     kiosk.wait(2)
-    after = Screen(kiosk.frame()).map_of(larkhaven.geography())
+    after = kiosk.drawn_map()
     unchanged = before.districts.filter(ids => after.districts.has(ids)).flat_map(ids => ids)
     kept = before.letters.filter(((_, id)) => unchanged.has(id))
     expect kept.size == 5 and kept.all(letter => after.letters.has(letter))

@@ -6,7 +6,10 @@ import ./exhibit { Exhibit }
 import ./larkhaven
 import ./larkhaven_votes
 import ./palette { Palette }
+import ./screen_reader { Districts, DrawnMap, Screen }
 import ./view { Setup }
+
+const geography = larkhaven.geography()
 
 pub type Kiosk { state: Exhibit, setup: Setup, session: ui.Session }
 
@@ -32,6 +35,12 @@ pub fn Kiosk.frame(edit self) -> Frame {
 }
 
 pub fn Kiosk.screen(edit self) -> Text { @frame().text() }
+
+pub fn Kiosk.read_screen(edit self) -> Screen { Screen(@frame()) }
+
+pub fn Kiosk.drawn_map(edit self) -> DrawnMap { @read_screen().map_of(geography) }
+
+pub fn Kiosk.districts(edit self) -> Districts { @drawn_map().districts }
 
 pub fn Kiosk.has_quit(self) -> Bool { @session.has_quit() }
 

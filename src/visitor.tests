@@ -200,7 +200,7 @@ test "the map can be read at every scale" {
   var kiosk = Kiosk(windows[scale].0, windows[scale].1)
   kiosk.press("n")
   kiosk.wait(2)
-  screen = Screen(kiosk.frame())
+  screen = kiosk.read_screen()
   map = screen.map_of(geography)
   expect map.blocks[0].size == [2, 3, 8, 10, 21, 36][scale]
   expect_true_marks(map, election, :full)
@@ -611,7 +611,7 @@ test "the extremes can be read in any window, and their maps grow with it" {
   visit.press("ne++")
   visit.watch(2)
 
-  (left, right) = Screen(visit.kiosk.frame()).halves()
+  (left, right) = visit.kiosk.read_screen().halves()
   expect [left, right].all(half => half.map_of(geography).blocks[0].size == cells)
 }
 

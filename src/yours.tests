@@ -1,15 +1,13 @@
 // Starting from the map on the screen, with known maps of known seeds.
 import ./kiosk { Kiosk }
 import ./larkhaven
-import ./screen_reader { Districts, Screen }
+import ./screen_reader { Districts }
 
 const geography = larkhaven.geography()
 
-fn drawn_map(edit kiosk: Kiosk) -> Districts { Screen(kiosk.frame()).map_of(geography).districts }
-
 // Returns the start that the hints name, and the result that the chart marks, as in "Wards 3".
 fn start_of(edit kiosk: Kiosk) -> Text {
-  screen = Screen(kiosk.frame())
+  screen = kiosk.read_screen()
   (_, some(rest)) = screen.text.cut_text("s start: ") else panic("no hint names the start")
   [marked] = screen.chart().filter(row => row.is_start) else panic("there isn't just one mark")
   "{rest.cut(' ').0} {marked.seats}"
@@ -27,7 +25,7 @@ fn starts_after(edit kiosk: Kiosk, keys: Str) -> List<Text> {
 
 // Returns the table's one earlier sample, as its size and then its share of each result.
 fn earlier_sample(edit kiosk: Kiosk) -> Text {
-  rows = Screen(kiosk.frame()).samples()
+  rows = kiosk.read_screen().samples()
   [row] = rows.filter(row => row.is_earlier) else panic("there isn't just one")
   shares = row.cells.map(cell => "{if cell.is_start { "▶" } else { "" }}{cell.share}")
   "{row.maps}: {shares.join(" ")}"
@@ -37,7 +35,7 @@ fn earlier_sample(edit kiosk: Kiosk) -> Text {
 fn with_map_24(is_unattended: Bool = false) -> (Kiosk, Districts) {
   var kiosk = Kiosk(seed: 7, is_unattended: is_unattended)
   kiosk.pause_at(24)
-  taken = drawn_map(edit kiosk)
+  taken = kiosk.districts()
   kiosk.press("m")
   (kiosk, taken)
 }
@@ -48,8 +46,8 @@ test "m begins a sample from the map on the screen, and puts the last one away" 
     expect kiosk.screen().contains(words)
   }
 
-  expect drawn_map(edit kiosk) == taken and start_of(edit kiosk) == "Yours 5"
-  expect kiosk.press("5").contains("Map 1, picked") and drawn_map(edit kiosk) == taken
+  expect kiosk.districts() == taken and start_of(edit kiosk) == "Yours 5"
+  expect kiosk.press("5").contains("Map 1, picked") and kiosk.districts() == taken
   expect kiosk.press("3").contains("So far, no map in this sample has Amber winning 3.")
 
   kiosk.press("t")
@@ -59,17 +57,15 @@ test "m begins a sample from the map on the screen, and puts the last one away" 
 test "v shows Yours with its figures, and c begins again from it" {
   var (kiosk, taken) = with_map_24()
   kiosk.pause_at(50)
-  expect drawn_map(edit kiosk) != taken
+  expect kiosk.districts() != taken
   expect kiosk.press("vd").contains("This is the starting map, Yours.")
-  expect drawn_map(edit kiosk) == taken
-  expect Screen(kiosk.frame())
-    .figures()
-    .any(row => row.words.join(" ") == "3,075 +2.5% 910 1,391 ▲")
+  expect kiosk.districts() == taken
+  expect kiosk.read_screen().figures().any(row => row.words.join(" ") == "3,075 +2.5% 910 1,391 ▲")
 
   screen = kiosk.press("dvc")
   expect screen.contains("Paused.") and screen.contains("sample of 1 map\n")
   expect screen.contains(" Compact\n")
-  expect drawn_map(edit kiosk) == taken and start_of(edit kiosk) == "Yours 5"
+  expect kiosk.districts() == taken and start_of(edit kiosk) == "Yours 5"
 }
 
 test "s goes through Yours once there is one, and m replaces it" {
@@ -77,10 +73,10 @@ test "s goes through Yours once there is one, and m replaces it" {
   expect starts_after(edit kiosk, "ssssss")
     == ["Wards 3", "Strips 4", "Bands 2", "Yours 5", "Wards 3", "Strips 4"]
 
-  strips = drawn_map(edit kiosk)
-  expect starts_after(edit kiosk, "m") == ["Yours 4"] and drawn_map(edit kiosk) == strips
+  strips = kiosk.districts()
+  expect starts_after(edit kiosk, "m") == ["Yours 4"] and kiosk.districts() == strips
   expect starts_after(edit kiosk, "ssss") == ["Wards 3", "Strips 4", "Bands 2", "Yours 4"]
-  expect drawn_map(edit kiosk) == strips
+  expect kiosk.districts() == strips
 
   var fresh = Kiosk(seed: 7)
   expect starts_after(edit fresh, "sss") == ["Strips 4", "Bands 2", "Wards 3"]
@@ -89,7 +85,7 @@ test "s goes through Yours once there is one, and m replaces it" {
 test "while two districts are merged, m takes the map from before" {
   var kiosk = Kiosk(seed: 7)
   kiosk.pause_at(22)
-  before = drawn_map(edit kiosk)
+  before = kiosk.districts()
   kiosk.press(" ")
   screen = kiosk.wait(2)
   expect screen.contains("districts merge") and screen.contains("sample of 22 maps")
@@ -98,9 +94,9 @@ test "while two districts are merged, m takes the map from before" {
   expect untouched.wait(1).contains("Amber 5 ●")
 
   expect kiosk.press("m").contains("Amber 4 ● ● ● ● ▲ ▲ ▲ 3 Teal")
-  expect drawn_map(edit kiosk) == before and before.size == 7 and start_of(edit kiosk) == "Yours 4"
+  expect kiosk.districts() == before and before.size == 7 and start_of(edit kiosk) == "Yours 4"
   expect kiosk.wait(2).contains("sample of 2 maps")
-  expect drawn_map(edit kiosk).count(ids => before.has(ids)) == 5
+  expect kiosk.districts().count(ids => before.has(ids)) == 5
 }
 
 test "in a race, m takes the map that the last beat left on the screen" {
@@ -108,8 +104,8 @@ test "in a race, m takes the map that the last beat left on the screen" {
   kiosk.wait(each(0..3))  // Every beat of the race then ends at this stage of a redraw.
   kiosk.press("++")
   kiosk.wait(1)
-  seen = drawn_map(edit kiosk)
-  expect kiosk.press("mv").contains("+- racing") and drawn_map(edit kiosk) == seen
+  seen = kiosk.districts()
+  expect kiosk.press("mv").contains("+- racing") and kiosk.districts() == seen
 }
 
 test "M keeps the requirements" {
@@ -121,7 +117,7 @@ test "M keeps the requirements" {
     expect screen.contains(words)
   }
 
-  expect Screen(kiosk.frame()).map_of(geography).shaded == larkhaven.neighborhoods()[0].blocks
+  expect kiosk.drawn_map().shaded == larkhaven.neighborhoods()[0].blocks
   expect start_of(edit kiosk) == "Yours 1"
 
   kiosk.press("t")
@@ -156,14 +152,14 @@ test "on a digit's page m takes nothing, whether or not that result has come up"
 
 test "on the starting map's page, m takes that map and leaves the page, figures and pace" {
   var kiosk = Kiosk(seed: 7)
-  wards = drawn_map(edit kiosk)
+  wards = kiosk.districts()
   kiosk.pause_at(24)
   screen = kiosk.press(" -vdm")
   for words in ["This is the starting map, Yours.", "of this map", "+- slow", "space pause"] {
     expect screen.contains(words)
   }
 
-  expect kiosk.press("vd").contains("sample of 1 map\n") and drawn_map(edit kiosk) == wards
+  expect kiosk.press("vd").contains("sample of 1 map\n") and kiosk.districts() == wards
 }
 
 // Map 24 splits Old Town and Cider Lane, and keeps The Docks and Heron Hill whole.
@@ -172,15 +168,15 @@ test "Wards is the start in place of Yours while that splits the required neighb
   expect starts_after(edit kiosk, "nsss") == ["Wards 3", "Strips 4", "Bands 2", "Wards 3"]
   expect kiosk.screen().contains("Any shape, Old Town whole")
   expect starts_after(edit kiosk, "nsss") == ["Wards 3", "Strips 4", "Bands 2", "Yours 5"]
-  expect kiosk.screen().contains("Any shape, The Docks whole") and drawn_map(edit kiosk) == taken
+  expect kiosk.screen().contains("Any shape, The Docks whole") and kiosk.districts() == taken
 }
 
 test "Yours stays the start under a neighborhood that it keeps whole" {
   var kiosk = Kiosk(seed: 7)
   kiosk.pause_at(4)
-  taken = drawn_map(edit kiosk)
+  taken = kiosk.districts()
   expect starts_after(edit kiosk, "mnnnnn").all(start => start.starts_with("Yours"))
-  expect drawn_map(edit kiosk) == taken
+  expect kiosk.districts() == taken
 }
 
 test "a seed draws the same maps after m, at any pace" {
@@ -196,7 +192,7 @@ test "a seed draws the same maps after m, at any pace" {
 fn expect_same_at(edit one: Kiosk, edit other: Kiosk, maps: Size) {
   one.pause_at(maps)
   other.pause_at(maps)
-  expect drawn_map(edit one) == drawn_map(edit other)
+  expect one.districts() == other.districts()
 }
 
 test "an unattended exhibit that's left alone keeps Yours" {
@@ -205,11 +201,11 @@ test "an unattended exhibit that's left alone keeps Yours" {
   screen = kiosk.leave(125s)
   expect screen.contains("space pause") and not screen.contains("This is the starting map")
 
-  moving = drawn_map(edit kiosk)
+  moving = kiosk.districts()
   kiosk.leave(1s)
-  expect drawn_map(edit kiosk) != moving and start_of(edit kiosk) == "Yours 5"
+  expect kiosk.districts() != moving and start_of(edit kiosk) == "Yours 5"
   expect kiosk.press("v").contains("This is the starting map, Yours.")
-  expect drawn_map(edit kiosk) == taken
+  expect kiosk.districts() == taken
 }
 
 test "m says why it takes no example, until the next key or until the exhibit is left alone" {
@@ -243,13 +239,13 @@ test "a seed draws the same maps after m takes the same map, whatever its letter
   late.press("cd")
   early.pause_at(8)
   late.pause_at(14)
-  letters = Screen(late.frame()).map_of(geography).letters
-  expect drawn_map(edit early) == drawn_map(edit late)
-  expect Screen(early.frame()).map_of(geography).letters != letters
+  letters = late.drawn_map().letters
+  expect early.districts() == late.districts()
+  expect early.drawn_map().letters != letters
 
   early.press("m")
   late.press("m")
-  expect Screen(late.frame()).map_of(geography).letters == letters
+  expect late.drawn_map().letters == letters
   for choice in ["", "c", "ssss"] {
     early.press(choice)
     late.press(choice)
@@ -279,14 +275,14 @@ test "Wards only stands in, and Yours is back at the first n that it allows" {
   for (start, why) in steps {
     expect kiosk.press("n").contains("sample of 1 map\n")
     expect start_of(edit kiosk) == start and explanation(edit kiosk) == why
-    expect (drawn_map(edit kiosk) == taken) == (why is none)
+    expect (kiosk.districts() == taken) == (why is none)
   }
 }
 
 fn map_after(keys: Str) -> Districts {
   var fresh = Kiosk()
   fresh.press(keys)
-  drawn_map(edit fresh)
+  fresh.districts()
 }
 
 test "Wards goes on standing in after c, and not after s or m" {
@@ -298,7 +294,7 @@ test "Wards goes on standing in after c, and not after s or m" {
     ("nmn", "Yours 3", "Any shape", map_after("")),
   )
   expect kiosk.press(keys).contains(" {title}, The Docks whole\n")
-  expect start_of(edit kiosk) == start and drawn_map(edit kiosk) == map
+  expect start_of(edit kiosk) == start and kiosk.districts() == map
   expect explanation(edit kiosk) is none
 }
 
@@ -306,7 +302,7 @@ test "Wards goes on standing in after an m that takes nothing" {
   var (kiosk, taken) = with_map_24()
   page = each("e", "t", "3")
   kiosk.press("n{page}m{page}n")
-  expect start_of(edit kiosk) == "Yours 5" and drawn_map(edit kiosk) == taken
+  expect start_of(edit kiosk) == "Yours 5" and kiosk.districts() == taken
 }
 
 test "Wards goes on standing in after the exhibit is left alone" {
@@ -314,11 +310,11 @@ test "Wards goes on standing in after the exhibit is left alone" {
   kiosk.press("n")
   expect kiosk.leave(125s).contains("space pause") and explanation(edit kiosk) is none
 
-  moving = drawn_map(edit kiosk)
+  moving = kiosk.districts()
   kiosk.leave(1s)
-  expect drawn_map(edit kiosk) != moving and start_of(edit kiosk) == "Wards 3"
+  expect kiosk.districts() != moving and start_of(edit kiosk) == "Wards 3"
   kiosk.press(" n")
-  expect start_of(edit kiosk) == "Yours 5" and drawn_map(edit kiosk) == taken
+  expect start_of(edit kiosk) == "Yours 5" and kiosk.districts() == taken
 }
 
 test "each n that leaves Wards standing in names its own neighborhood, and c names none" {
@@ -342,10 +338,10 @@ test "the extremes say why the start changed, in place of the legend" {
 
   lines = kiosk.press("n").lines()
   expect lines[20].starts_with("Map 1: ● Amber 3  ▲ Teal 4") and lines[21] == splits("Old Town")
-  expect Screen(kiosk.frame()).halves().0.map_of(geography).districts == map_after("")
+  expect kiosk.read_screen().halves().0.map_of(geography).districts == map_after("")
 
   screen = kiosk.press("n")
   expect screen.lines()[20].starts_with("Map 1: ● Amber 5  ▲ Teal 2")
     and screen.lines()[21] == legend
-  expect Screen(kiosk.frame()).halves().0.map_of(geography).districts == taken
+  expect kiosk.read_screen().halves().0.map_of(geography).districts == taken
 }
