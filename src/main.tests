@@ -1,7 +1,7 @@
 // These tests run the real main on a fake terminal. Time is simulated, so waiting takes no time.
 import sockets { FakeSignals }
 import system { FakeEnv, FakeLog, FakeStdin, FakeStdout }
-import unix { FakeTerminal }
+import unix { FakeTerminal, SignalKind }
 import extra/tui
 import ./exhibit_model { Model }
 import ./screen_reader { Screen }
@@ -14,35 +14,56 @@ with Env = FakeEnv.new(),
   Stdout, Console = FakeStdout.new(),
   Terminal = FakeTerminal.new()
 
+type Outcome = exited(u8) | stopped_by(SignalKind)
+
+// Runs the program with the keys that the test has scheduled, and sends it SIGTERM if they haven't
+// ended it in time. However it ends, it has to put the terminal back.
+fn run(arguments: Str = "", within: Duration = 1h) -> Outcome {
+  Env.arguments = arguments.words().map(word => copy word)
+  Stdout.out.clear()
+  Signals.after(within, :term)
+  status = main()
+
+  could_not_start = status is 1 | 2
+  expect Terminal.mode is :normal and (could_not_start or Stdout.out.contains(leave_screen))
+  if Signals.exit_signal is some(signal) { :stopped_by(signal) } else { :exited(status) }
+}
+
+// This leaves the alternate screen, which clears the picture.
+const leave_screen = "\x1b[?1049l"
+
+// Returns what the terminal showed just before the program ended.
+fn last_screen(columns: tui.Dimension = 80, rows: tui.Dimension = 24) -> Screen {
+  var pane = tui.Pane.new(columns, rows, 0)
+  _ = pane.push(Stdout.out.cut_bytes(leave_screen).0)
+  Screen(pane.frame(0))
+}
+
 test "q or Q quits, and the terminal is put back" {
   // If the q were lost, the program would rightly keep running.
   run_as_written()
   Stdin.after(2s, each("q", "Q"))
   Stdin.after(3s, "\x03")  // This ends a run that ignored the key.
-  expect main() == 0 and Terminal.mode is :normal
+  expect run() == :exited(0)
   expect Stdout.out.contains("Restless")
 }
 
 test "Ctrl-C isn't a success" {
   run_as_written()
   Stdin.after(1s, "\x03")
-  expect main() == 130
+  expect run() == :exited(130)
 }
 
 test "the terminal is put back after SIGTERM" {
   run_as_written()  // If the signal were lost, the program would rightly keep running.
-  if each(false, true) { Env.arguments = ["--unattended"] }
-  Signals.after(1s, :term)
-  _ = main()
-  expect Terminal.mode is :normal and Signals.exit_signal == :term
+  expect run(each("", "--unattended"), within: 1s) == :stopped_by(:term)
 }
 
 test "an unattended exhibit goes on after q, Q and Ctrl-Z, and Ctrl-C ends it" {
   run_as_written()
-  Env.arguments = ["--unattended"]
   Stdin.after(1s, each("q", "Q", "\x1a"))
   Stdin.after(3s, "\x03")
-  expect main() == 130 and Terminal.mode is :normal
+  expect run("--unattended") == :exited(130)
 
   // It left the alternate screen only at the end, and had drawn maps until then.
   expect last_screen().text.contains("in a sample of 4 maps")
@@ -51,15 +72,14 @@ test "an unattended exhibit goes on after q, Q and Ctrl-Z, and Ctrl-C ends it" {
 
 test "only with --unattended does a paused table give way to the live map" {
   run_as_written()
-  (arguments, time, key, status, sign): (List<Text>, Duration, Str, u8, Str) = each(
-    (["--unattended", "--seed", "7"], 119s, "\x03", 130, "Samples side by side."),
-    (["--unattended", "--seed", "7"], 121s, "\x03", 130, "in a sample of 2 maps"),
-    (["--seed", "7"], 10m, "q", 0, "Samples side by side."),
+  (arguments, time, key, status, sign): (Str, Duration, Str, u8, Str) = each(
+    ("--unattended --seed 7", 119s, "\x03", 130, "Samples side by side."),
+    ("--unattended --seed 7", 121s, "\x03", 130, "in a sample of 2 maps"),
+    ("--seed 7", 10m, "q", 0, "Samples side by side."),
   )
-  Env.arguments = arguments
   Stdin.after(10ms, " t")
   Stdin.after(time, key)
-  expect main() == status
+  expect run(arguments) == :exited(status)
 
   screen = last_screen().text
   expect screen.contains(sign)
@@ -81,37 +101,26 @@ test "--help tells the staff how to end an unattended exhibit" {
 
 test "it says so if there's no terminal" {
   Terminal.attached = false
-  expect main() == 1 and Log.lines.any(line => line.contains("can't use the terminal"))
-}
-
-fn output_with_seed(seed: Str) -> List<u8> {
-  Env.arguments = ["--seed", seed]
-  Stdout.out.clear()
-  Stdin.after(5s, "q")
-  expect main() == 0
-  Stdout.out
+  expect run() == :exited(1) and Log.lines.any(line => line.contains("can't use the terminal"))
 }
 
 test "a seed repeats a series of maps" {
   run_as_written()
-  expect output_with_seed("7") == output_with_seed("7")
-  expect output_with_seed("7") != output_with_seed("8")
-}
+  var outputs = List<List<u8>>()
+  for seed in [7, 7, 8] {
+    Stdin.after(5s, "q")
+    expect run("--seed {seed}") == :exited(0)
+    outputs.push(Stdout.out)
+  }
 
-// Returns what the terminal showed just before the program ended.
-fn last_screen(columns: tui.Dimension = 80, rows: tui.Dimension = 24) -> Screen {
-  // The picture is cleared when the program leaves the alternate screen.
-  var pane = tui.Pane.new(columns, rows, 0)
-  _ = pane.push(Stdout.out.cut_bytes("\x1b[?1049l").0)
-  Screen(pane.frame(0))
+  expect outputs[0] == outputs[1] and outputs[0] != outputs[2]
 }
 
 test "what reaches a resized terminal is the map that the seed alone leads to" {
   run_as_written()
-  Env.arguments = ["--seed", "7"]
   Terminal.after(1s, 145, 33)
   Stdin.after(3s, "q")
-  expect main() == 0
+  expect run("--seed 7") == :exited(0)
 
   var model = Model(seed: 7)
   for _ in 0..8 { model.beat() }
@@ -123,18 +132,8 @@ test "what reaches a resized terminal is the map that the seed alone leads to" {
   expect screen.text.contains("● Amber 7,944  ▲ Teal 7,762")
 }
 
-// Runs the program on a terminal that has 16 colors, and returns the screen some time after `keys`.
-fn in_sixteen_colors(keys: Str, time: Duration) -> Screen {
-  run_as_written()
-  Env.vars["TERM"] = "xterm"
-  Env.arguments = ["--seed", "7"]
-  Stdin.after(10ms, keys)
-  Stdin.after(time, "q")
-  expect main() == 0
-  last_screen()
-}
-
 test "with 16 colors, all but the water can be read" {
+  run_as_written()
   (keys, time, sign) = each(
     ("", 100ms, "start: Wards"),
     ("", 500ms, "districts merge"),
@@ -143,13 +142,24 @@ test "with 16 colors, all but the water can be read" {
     ("++", 500ms, "of 61 maps"),
     ("t", 100ms, "side by side"),
   )
-  screen = in_sixteen_colors(keys, time)
+  Env.vars["TERM"] = "xterm"
+  Stdin.after(10ms, keys)
+  Stdin.after(time, "q")
+  expect run("--seed 7") == :exited(0)
+
+  screen = last_screen()
   expect screen.text.contains(sign)
   expect xterm.hard_to_read(screen) == []
 }
 
 test "with 16 colors, the lit bar stands out and no bar is red" {
-  bars = in_sixteen_colors("++", 500ms).chart().filter(row => row.count > 0)
+  run_as_written()
+  Env.vars["TERM"] = "xterm"
+  Stdin.after(10ms, "++")
+  Stdin.after(500ms, "q")
+  expect run("--seed 7") == :exited(0)
+
+  bars = last_screen().chart().filter(row => row.count > 0)
   lit = bars.first_where(row => row.is_bold) else panic("no bar is lit")
   expect bars.size > 1
   for row in bars {
@@ -168,7 +178,7 @@ test "256 colors or more get the full palette, and NO_COLOR gets none" {
   Env.vars["TERM"] = "xterm"
   Env.vars[name] = value
   Stdin.after(100ms, "q")
-  expect main() == 0
+  expect run() == :exited(0)
 
   // The first block of Wards is in a district that Teal wins.
   expect last_screen().map_of(larkhaven.geography()).blocks[0][0].style.background == fill
@@ -176,17 +186,6 @@ test "256 colors or more get the full palette, and NO_COLOR gets none" {
 
 const paste_start = "\x1b[200~"
 const paste_end = "\x1b[201~"
-
-// Returns the exit code of a run with seed 7, which the keys have to end within this time.
-fn status_within(time: Duration, is_unattended: Bool) -> u8 {
-  Env.arguments = ["--seed", "7"]
-  if is_unattended { Env.arguments.push("--unattended") }
-  Signals.after(time, :term)
-  status = main()
-  expect Signals.exit_signal is none and Terminal.mode is :normal
-  expect Stdout.out.contains("\x1b[?1049l")
-  status
-}
 
 test "the keys work again after a paste with no end, whether it was sent or typed" {
   run_as_written()
@@ -196,10 +195,10 @@ test "the keys work again after a paste with no end, whether it was sent or type
     Stdin.after(3s, paste_start)
   }
 
-  (is_unattended, key, status): (Bool, Str, u8) = each((true, "\x03", 130), (false, "q", 0))
+  (option, key, status): (Str, Str, u8) = each(("--unattended", "\x03", 130), ("", "q", 0))
   Stdin.after(6s, "t")
   Stdin.after(7s, key)
-  expect status_within(7100ms, is_unattended) == status
+  expect run("--seed 7 {option}", within: 7100ms) == :exited(status)
   expect last_screen().text.contains("Samples side by side.")
 }
 
@@ -207,7 +206,7 @@ test "Ctrl-C ends the program at once in the middle of a paste" {
   run_as_written()
   Stdin.after(1s, "{paste_start}abc")
   Stdin.after(1500ms, "\x03")
-  expect status_within(1600ms, is_unattended: true) == 130
+  expect run("--seed 7 --unattended", within: 1600ms) == :exited(130)
 }
 
 test "a paste's text does nothing, whether its end comes late or in time" {
@@ -222,7 +221,7 @@ test "a paste's text does nothing, whether its end comes late or in time" {
   )
   Stdin.after(29500ms, "sq{paste_end}{key}")
   Stdin.after(30s, "\x03")
-  expect status_within(30100ms, is_unattended: false) == 130
+  expect run("--seed 7", within: 30100ms) == :exited(130)
   for sign in signs { expect last_screen().text.contains(sign) }
 }
 
@@ -232,7 +231,7 @@ test "the two idle minutes start again when a paste with no end is over" {
   Stdin.after(100s, paste_start + each("", "c"))
   (time, is_back) = each((221900ms, false), (222100ms, true))
   Stdin.after(time, "\x03")
-  expect status_within(time + 100ms, is_unattended: true) == 130
+  expect run("--seed 7 --unattended", within: time + 100ms) == :exited(130)
   expect last_screen().text.contains("Samples side by side.") == not is_back
 }
 
@@ -283,14 +282,15 @@ test "whatever was typed or pasted, Ctrl-C ends the exhibit at once" (
   run_as_written()
   time = send_noise(noise, is_paused) + gap.time
   Stdin.after(time, "\x03")
-  expect status_within(time + 100ms, is_unattended) == 130
+  option = if is_unattended { "--unattended" } else { "" }
+  expect run("--seed 7 {option}", within: time + 100ms) == :exited(130)
 }
 
 test "no unfinished key or sequence swallows Ctrl-C" {
   run_as_written()
   time = send_noise([(:together, each(Piece.all))], is_paused: false) + each(Gap.all).time
   Stdin.after(time, "\x03")
-  expect status_within(time + 100ms, is_unattended: true) == 130
+  expect run("--seed 7 --unattended", within: time + 100ms) == :exited(130)
 }
 
 // Each key has a sign that it worked, which no noise leads to.
@@ -316,7 +316,7 @@ test "whatever was typed or pasted, the keys work after two quiet seconds" (
   time = send_noise(noise, is_paused) + 2050ms
   Stdin.after(time, key.text)
   Stdin.after(time + 100ms, "q")
-  expect status_within(time + 200ms, is_unattended: false) == 0
+  expect run("--seed 7", within: time + 200ms) == :exited(0)
   expect last_screen().text.contains(key.sign)
 }
 
@@ -336,7 +336,7 @@ test "a paste's text does nothing for as long as it keeps arriving" (
 
   if has_end { Stdin.after(time, paste_end) }
   Stdin.after(time + 3s, "\x03")
-  expect status_within(time + 3100ms, is_unattended: false) == 130
+  expect run("--seed 7", within: time + 3100ms) == :exited(130)
   screen = last_screen().text
   expect Key.all.all(key => not screen.contains(key.sign))
 }
