@@ -67,6 +67,15 @@ test "a race keeps the same examples as the steady pace" {
   expect_extremes(edit kiosk, captions, [map_number(111), map_number(24)])
 }
 
+test "a negative seed draws a known sample of compact maps from Bands" {
+  var kiosk = Kiosk(seed: -1)
+  kiosk.press("css")
+  screen = kiosk.pause_at(100)
+  expect screen.contains("s start: Bands") and screen.contains(" Compact\n")
+  expect kiosk.counts() == [0, 0, 4, 56, 25, 13, 2, 0]
+  expect kiosk.press("6").contains("Map 85, picked")
+}
+
 test "the extremes give their sample, and a new sample has only its starting map" {
   var kiosk = Kiosk(seed: 7)
   kiosk.press("n")
@@ -91,6 +100,15 @@ test "the extremes give their sample, and a new sample has only its starting map
   (wards, rest) = kiosk.read_screen().halves()
   expect wards.map_of(geography).districts == map_number(1) and not rest.has_map()
   expect wards.map_of(geography).shaded == larkhaven.neighborhoods()[1].blocks
+}
+
+test "a caption of the extremes gives a tied district to neither party" {
+  var kiosk = Kiosk(seed: 7)
+  kiosk.press("c")
+  expect kiosk.pause_at(54).contains("Amber 4 ● ● ● ● = ▲ ▲ 2 Teal")
+  expect kiosk.press("me").lines().has("Map 1: ● Amber 4  ▲ Teal 2")
+  (left, right) = kiosk.read_screen().halves()
+  expect left.has_map() and not right.has_map()
 }
 
 test "an unattended exhibit goes back to the live map and the chart, and keeps its examples" {
@@ -133,7 +151,7 @@ test "looking at examples and figures changes no map that's drawn or counted" {
   busy.press("tdd")
   var both = [untouched, busy]
   for edit kiosk in both {
-    expect kiosk.read_screen().chart().map(row => row.count) == [0, 0, 10, 120, 121, 47, 2, 0]
+    expect kiosk.counts() == [0, 0, 10, 120, 121, 47, 2, 0]
     kiosk.press("e")
     captions = ["Map 26: ● Amber 2  ▲ Teal 5", "Map 59: ● Amber 6  ▲ Teal 1"]
     expect_extremes(edit kiosk, captions, [map_number(26, seed: 3), map_number(59, seed: 3)])

@@ -42,6 +42,9 @@ pub fn Kiosk.drawn_map(edit self) -> DrawnMap { @read_screen().map_of(geography)
 
 pub fn Kiosk.districts(edit self) -> Districts { @drawn_map().districts }
 
+// Returns the chart's counts, for Amber winning 0 to 7 districts.
+pub fn Kiosk.counts(edit self) -> List<Int> { @read_screen().chart().map(row => row.count) }
+
 pub fn Kiosk.has_quit(self) -> Bool { @session.has_quit() }
 
 // These three take effect in the next frame.

@@ -54,6 +54,13 @@ test "Ctrl-C isn't a success" {
   expect run() == :exited(130)
 }
 
+test "when q and Ctrl-C arrive together, the first decides the exit code" {
+  run_as_written()
+  (keys, status): (Str, u8) = each(("q\x03", 0), ("\x03q", 130))
+  Stdin.after(1s, keys)
+  expect run() == :exited(status)
+}
+
 test "the terminal is put back after SIGTERM" {
   run_as_written()  // If the signal were lost, the program would rightly keep running.
   expect run(each("", "--unattended"), within: 1s) == :stopped_by(:term)
@@ -97,6 +104,16 @@ test "--help tells the staff how to end an unattended exhibit" {
   }
 
   panic("it gave no help")
+}
+
+test "a wrong command line is refused in one line" {
+  (arguments, reason) = each(
+    ("--seed", "--seed needs a value after it: N"),
+    ("--seed x", "--seed has to be an integer"),
+    ("7", "it doesn't take any operands"),
+  )
+  expect run(arguments) == :exited(2) and Stdout.out.is_empty()
+  expect Log.lines == ["districts: {reason} (see --help)"]
 }
 
 test "it says so if there's no terminal" {

@@ -142,6 +142,21 @@ test "m does nothing while the window is too small to show a map" {
   expect kiosk.screen() == live
 }
 
+test "the other keys still work while the window is too small for m" {
+  var kiosk = Kiosk(seed: 7, is_unattended: true)
+  kiosk.pause_at(24)
+  kiosk.resize((79, 24))
+  expect kiosk.screen().trim() == "Please make the window at least 80 by 24."
+
+  kiosk.press("cmsd")
+  kiosk.resize((80, 24))
+  for words in ["Paused.", "The districts of this map", "c compact: on", "s start: Strips"] {
+    expect kiosk.screen().contains(words)
+  }
+
+  expect kiosk.press("s").contains("s start: Bands") and kiosk.press("s").contains("s start: Wards")
+}
+
 test "on a digit's page m takes nothing, whether or not that result has come up" {
   var kiosk = Kiosk(seed: 7)
   live = kiosk.pause_at(24)
@@ -187,6 +202,27 @@ test "a seed draws the same maps after m, at any pace" {
   brisk.press("m")
   for maps in 1..=100 { expect_same_at(edit steady, edit brisk, maps) }
   expect brisk.press("-") == steady.screen() and start_of(edit steady) == "Yours 5"
+}
+
+test "a seed draws a known sample from Yours" {
+  var (kiosk, _) = with_map_24()
+  kiosk.pause_at(100)
+  expect kiosk.counts() == [0, 0, 3, 66, 29, 2, 0, 0]
+  for (key, number) in [("2", 22), ("3", 10), ("4", 41), ("5", 1)] {
+    expect kiosk.press(key).contains("Map {number}, picked")
+  }
+}
+
+test "a seed draws known samples while Wards stands in, and once Yours is back" {
+  var (kiosk, _) = with_map_24()
+  kiosk.press("n")
+  kiosk.pause_at(100)
+  expect kiosk.counts() == [0, 0, 10, 38, 40, 12, 0, 0]
+
+  kiosk.press("n")
+  kiosk.pause_at(100)
+  expect kiosk.counts() == [0, 0, 7, 31, 36, 22, 4, 0]
+  expect kiosk.press("6").contains("Map 68, picked")
 }
 
 fn expect_same_at(edit one: Kiosk, edit other: Kiosk, maps: Size) {
@@ -329,6 +365,20 @@ test "each n that leaves Wards standing in names its own neighborhood, and c nam
   }
 
   expect kiosk.press("n").contains("s start: Yours") and explanation(edit kiosk) is none
+}
+
+test "an explanation outlasts keys that aren't offered, and goes at one that is" {
+  var (kiosk, _) = with_map_24()
+  kiosk.press("n")
+  explained = kiosk.read_screen().cells()
+  for key in ["\x1bc", "\x1bq", "\x1b[A", "\t", "\r", "8"] {  // Alt-C, Alt-Q, Up, Tab, Enter, 8
+    kiosk.press(key)
+    expect kiosk.read_screen().cells() == explained and not kiosk.has_quit()
+    expect explanation(edit kiosk) == splits("Old Town")
+  }
+
+  screen = kiosk.press("=")
+  expect screen.contains("+- brisk") and screen.contains("Districts stay connected")
 }
 
 test "the extremes say why the start changed, in place of the legend" {
