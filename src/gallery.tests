@@ -1,10 +1,9 @@
-import ./small_towns { square }
-
-fn halves(drawing: Str) -> Plan { Plan.from_drawing(square(4, districts: 2), drawing) }
+import ./small_towns { square_plan }
 
 test "an example gives way only to a shorter border with the same result" {
-  stepped = halves("1 1 1 1\n1 1 1 2\n1 2 2 2\n2 2 2 2")
-  (across, down) = (halves("1 1 1 1\n1 1 1 1\n2 2 2 2\n2 2 2 2"), halves("1 1 2 2\n".repeat(4)))
+  stepped = square_plan("1 1 1 1\n1 1 1 2\n1 2 2 2\n2 2 2 2")
+  (across, down) =
+    (square_plan("1 1 1 1\n1 1 1 1\n2 2 2 2\n2 2 2 2"), square_plan("1 1 2 2\n".repeat(4)))
   var gallery = Gallery.new(2)
   gallery.offer(stepped, seats: 1, number: 1)
   gallery.offer(across, seats: 2, number: 2)

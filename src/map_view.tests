@@ -1,10 +1,8 @@
 import ./redraw { Pair, Redraw }
 import ./requirements { Neighborhood }
-import ./small_towns { square }
+import ./small_towns { square_plan }
 
-fn stairs() -> Plan {
-  Plan.from_drawing(square(3, districts: 3), "1 1 2\n1 2 2\n3 3 3")
-}
+fn stairs() -> Plan { square_plan("1 1 2\n1 2 2\n3 3 3", districts: 3) }
 
 fn drawn(stage: Stage, requirements: Requirements = Requirements {}) -> Frame {
   var frame = Frame.new((10, 7))

@@ -1,6 +1,4 @@
-import ./small_towns { every_plan, square }
-
-fn on_square(drawing: Str) -> Plan { Plan.from_drawing(square(2, districts: 2), drawing) }
+import ./small_towns { every_plan, square, square_plan }
 
 test "a plan needs one district for each block" {
   town = square(2, districts: 2)
@@ -10,8 +8,8 @@ test "a plan needs one district for each block" {
 }
 
 test "a district can't be empty, or joined only at a corner or across water" {
-  expect on_square("2 2\n2 2") fails :unfair_size(0)
-  expect on_square("1 2\n2 1") fails :in_pieces(0)
+  expect square_plan("2 2\n2 2") fails :unfair_size(0)
+  expect square_plan("1 2\n2 1") fails :in_pieces(0)
 
   banks = Frozen.of(Town.from_drawing("10 ~ 10\n10 ~ 10", 2))
   expect Plan.from_drawing(banks, "1 ~ 1\n2 ~ 2") fails :in_pieces(0)
@@ -35,8 +33,8 @@ test "the check accepts exactly as many ways to divide a square as there are" {
 }
 
 test "a border's length is the sides between districts, without the shores" {
-  expect on_square("1 1\n2 2").border_length() == 2
-  expect Plan.from_drawing(square(3, districts: 3), "1 1 2\n1 2 2\n3 3 3").border_length() == 6
+  expect square_plan("1 1\n2 2").border_length() == 2
+  expect square_plan("1 1 2\n1 2 2\n3 3 3", districts: 3).border_length() == 6
 
   banks = Frozen.of(Town.from_drawing("10 ~ 10\n10 ~ 10", 2))
   expect Plan.from_drawing(banks, "1 ~ 2\n1 ~ 2").border_length() == 0

@@ -1,7 +1,7 @@
 import random
 import ./larkhaven
 import ./requirements { Neighborhood }
-import ./small_towns { every_plan, renumbered, square, total_border }
+import ./small_towns { every_plan, renumbered, square, square_plan, total_border }
 
 // Returns the plans that follow `start`, one after another.
 fn plans_after(
@@ -40,7 +40,7 @@ test "redrawing reaches every plan of a small town" {
 
 // OEIS A172477 gives the count.
 test "redrawing reaches all 117 ways to divide a square of 16 blocks into 4" {
-  start = Plan.from_drawing(square(4, districts: 4), "1 2 3 4\n".repeat(4))
+  start = square_plan("1 2 3 4\n".repeat(4), districts: 4)
   expect different_maps(plans_after(start, 6000, 1)).size == 117
 }
 
@@ -48,8 +48,7 @@ test "it gives up on a town that has only one plan" {
   var rng = random.new(1)
   street = Frozen.of(Town.from_drawing("5 5 5 5", 2))
   expect find(Plan.from_drawing(street, "1 1 2 2"), Requirements {}, edit rng) is none
-  expect find(Plan.from_drawing(square(2, districts: 1), "1 1\n1 1"), Requirements {}, edit rng)
-    is none
+  expect find(square_plan("1 1\n1 1", districts: 1), Requirements {}, edit rng) is none
 }
 
 test "favoring compact shapes shortens the borders, and the maps keep changing" {

@@ -7,6 +7,11 @@ pub fn square(side: Size, districts: DistrictCount) -> Frozen<Town> {
   Frozen.of(Town.from_drawing(("10 ".repeat(side) + "\n").repeat(side), districts))
 }
 
+// Reads a plan of a square that's as large as the drawing.
+pub fn square_plan(drawing: Str, districts: DistrictCount = 2) -> Plan {
+  Plan.from_drawing(square(drawing.lines().size, districts), drawing)
+}
+
 // Numbers districts in order of appearance, so that plans with the same borders compare equal.
 pub fn renumbered(districts: [District]) -> List<District> {
   var order = List<District>()
