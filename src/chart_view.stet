@@ -3,6 +3,7 @@ import extra/term_ui as ui
 import extra/tui { Frame }
 import ./palette { Palette }
 import ./tally { Tally }
+import ./view_parts { maps_in_words }
 
 // `current_seats` is the result of the map on the screen, whose bar is lit.
 pub fn show(tally: Tally, current_seats: Size, colors: Palette) {
@@ -14,10 +15,6 @@ pub fn show(tally: Tally, current_seats: Size, colors: Palette) {
     "Only a sample, so not the odds over all possible maps.",
     style: palette.ink(palette.muted),
   )
-}
-
-pub fn maps_in_words(count: Size) -> Text {
-  "{count.with_commas()} {if count == 1 { "map" } else { "maps" }}"
 }
 
 const start_marker = "start ▶"

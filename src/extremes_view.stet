@@ -1,15 +1,14 @@
 // The examples on which Amber wins its fewest districts and its most, side by side.
 import extra/term_ui as ui
-import extra/tui { Run }
-import ./chart_view { maps_in_words }
 import ./election { Election }
 import ./exhibit { Exhibit }
 import ./gallery { Example }
 import ./map_view { Scale, Scene }
 import ./palette { Palette }
-import ./result_view { in_color }
+import ./party_view
 import ./tally { Tally }
 import ./town { Town }
+import ./view_parts { maps_in_words }
 
 // The columns between the maps, with a blank one on each side of the words there.
 const min_middle_columns = 14
@@ -77,11 +76,7 @@ fn result_note(title: Str, tally: Tally, example: Example, align: ui.Align) {
 
 fn caption(election: Election, example: Example, align: ui.Align) {
   teal_seats = election.winners(example.plan).count(winner => winner == :teal)
-  runs: List<Run> = [
-    in_color(none, "Map {example.number.with_commas()}: "),
-    in_color(:amber, "● Amber {example.seats}  "),
-    in_color(:teal, "▲ Teal {teal_seats}"),
-  ]
-
+  var runs = party_view.totals(example.seats, teal_seats)
+  runs.insert(0, party_view.in_color(none, "Map {example.number.with_commas()}: "))
   ui.styled_text(runs, wraps: false, align: align, width: :fill)
 }

@@ -1,12 +1,13 @@
 // A table of the districts' figures, with each row under the letter that's drawn in its district.
 import extra/term_ui as ui
-import extra/tui { Style }
-import ./election { Election }
+import ./election { Election, Party }
 import ./figures { Figures }
 import ./map_view
 import ./palette
+import ./party_view
 import ./plan { District, Plan }
 import ./town { Town }
+import ./view_parts { cell }
 
 // With a letter, four figures and a winner, a row takes the 30 columns that are beside the map in
 // the smallest window.
@@ -24,7 +25,8 @@ pub fn show(election: Election, plan: Plan) {
 
   ui.row(() => {
     cell("", muted, letter_width)
-    for heading in ["Total", "Diff.", "Amber", "Teal"] { cell(heading, muted, figure_width) }
+    for heading in ["Total", "Diff."] { cell(heading, muted, figure_width) }
+    for party in [Party.amber, :teal] { cell(party.title, muted, figure_width) }
     cell("Won", muted, winner_width)
   })
 
@@ -45,11 +47,6 @@ fn district_row(district: District, row: Figures, town: Town) {
     cell(row.difference(town), palette.ink(palette.text), figure_width)
     cell(row.votes.amber.with_commas(), palette.ink(palette.bright(:amber)), figure_width)
     cell(row.votes.teal.with_commas(), palette.ink(palette.bright(:teal)), figure_width)
-    mark = map_view.mark_glyph(winner, is_large: true)
-    cell(mark, palette.bold_ink(palette.bright(winner)), winner_width)
+    cell(party_view.mark(winner), palette.bold_ink(palette.bright(winner)), winner_width)
   })
-}
-
-fn cell(text: Str, style: Style, width: Size) {
-  ui.label(text, style: style, align: :right, width: :fixed(width))
 }

@@ -1,8 +1,9 @@
 // Draws a plan. Each block takes a rectangle of cells, and shares its outermost cells with the
 // blocks around it, which is where borders go.
 import extra/tui { Color, Frame, Style }
-import ./election { Election, Party, Votes }
+import ./election { Election, Votes }
 import ./palette { Palette }
+import ./party_view { mark_glyph }
 import ./plan { District, Plan }
 import ./requirements { Requirements }
 import ./town { Block, BlockId, Town }
@@ -194,15 +195,6 @@ const large_lead = 20
 fn mark(votes: Votes, colors: Palette) -> (Str, Color) {
   is_large = (votes.amber - votes.teal).abs() >= large_lead
   (mark_glyph(votes.leader(), is_large), colors.mark(votes.leader()))
-}
-
-// The parties differ in shape, for visitors who can't tell their colors apart.
-pub table mark_glyph(leader: Party?, is_large: Bool) -> Str {
-  some(:amber) | true  => "●"
-  some(:amber) | false => "•"
-  some(:teal)  | true  => "▲"
-  some(:teal)  | false => "▴"
-  none         | _     => "="
 }
 
 fn ripple(column: Int, row: Int) -> Str {

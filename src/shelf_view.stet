@@ -1,9 +1,9 @@
 // A table of samples, with a row for each, to compare what different requirements lead to.
 import extra/term_ui as ui
-import extra/tui { Style }
 import ./palette
 import ./shelf { Shelf }
 import ./tally { Tally }
+import ./view_parts { cell }
 
 const title_width = 28
 const share_width = 5
@@ -19,7 +19,7 @@ pub fn show(current: Tally, shelf: Shelf) {
   ui.row(() => {
     ui.label("This sample", style: muted, width: :fixed(title_width))
     ui.label("maps", style: muted, align: :right, width: :fill)
-    for seats in 0..current.counts.size { result_cell("{seats}", muted) }
+    for seats in 0..current.counts.size { cell("{seats}", muted, share_width) }
   })
 
   sample_row(current)
@@ -49,16 +49,12 @@ fn sample_row(tally: Tally) {
     for seats, count in tally.counts {
       text = share(count, tally.map_count())
       if seats == tally.start_seats {
-        result_cell("▶{text}", palette.ink(palette.start))
+        cell("▶{text}", palette.ink(palette.start), share_width)
       } else {
-        result_cell(text, palette.ink(palette.text))
+        cell(text, palette.ink(palette.text), share_width)
       }
     }
   })
-}
-
-fn result_cell(text: Str, style: Style) {
-  ui.label(text, style: style, align: :right, width: :fixed(share_width))
 }
 
 // Rounding never makes a result look as if it never came up, or as if it always did.

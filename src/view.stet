@@ -7,6 +7,7 @@ import ./extremes_view
 import ./figures_view
 import ./map_view { Scale, Scene }
 import ./palette { Palette }
+import ./party_view
 import ./plan { Plan, tolerance_percent }
 import ./result_view
 import ./shelf_view
@@ -199,12 +200,11 @@ fn narration(state: Exhibit) -> Text {
 
 fn footer(state: Exhibit, setup: Setup) {
   muted = palette.ink(palette.muted)
-  legend = "Who leads each block of Larkhaven: ● ▲ by a lot, • ▴ by a little. = is a tie."
 
   // On the extremes, the captions leave room for only one of these lines.
   is_extremes = state.page is :extremes
   if not is_extremes or state.notice is none {
-    ui.label(if state.page is :samples { "" } else { legend }, style: muted)
+    ui.label(if state.page is :samples { "" } else { party_view.legend }, style: muted)
   }
 
   if not is_extremes or state.notice is not none { rule_line(state) }
