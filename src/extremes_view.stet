@@ -3,7 +3,7 @@ import extra/term_ui as ui
 import ./election { Election }
 import ./exhibit { Exhibit }
 import ./gallery { Example }
-import ./map_view { Scale, Scene }
+import ./map_view { Scale }
 import ./palette { Palette }
 import ./party_view
 import ./tally { Tally }
@@ -27,7 +27,7 @@ pub fn show(state: Exhibit, scale: Scale, colors: Palette) {
   has_two = fewest.seats != most.seats
   align: ui.Align = if has_two { :center } else { :left }
   ui.row(height: :fill, gap: 1, () => {
-    example_map(state, fewest, scale, colors)
+    map_view.show(state, fewest.plan, scale, colors)
     ui.column(width: :fill, () => {
       ui.text("A sample of {maps_in_words(state.tally.map_count())}", align: align)
       ui.spacer()
@@ -47,26 +47,13 @@ pub fn show(state: Exhibit, scale: Scale, colors: Palette) {
       )
     })
 
-    if has_two { example_map(state, most, scale, colors) }
+    if has_two { map_view.show(state, most.plan, scale, colors) }
   })
 
   ui.row(() => {
     caption(state.election, fewest, :left)
     if has_two { caption(state.election, most, :right) }
   })
-}
-
-fn example_map(state: Exhibit, example: Example, scale: Scale, colors: Palette) {
-  scene = Scene {
-    plan: example.plan,
-    stage: :settled,
-    election: state.election,
-    requirements: state.walk.requirements,
-    colors,
-  }
-
-  (width, _) = scale.map_size(example.plan.town)
-  ui.canvas(width: :fixed(width), (edit frame) => map_view.draw(edit frame, scene, scale))
 }
 
 fn result_note(title: Str, tally: Tally, example: Example, align: ui.Align) {

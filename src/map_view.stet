@@ -1,7 +1,9 @@
 // Draws a plan. Each block takes a rectangle of cells, and shares its outermost cells with the
 // blocks around it, which is where borders go.
+import extra/term_ui as ui
 import extra/tui { Color, Frame, Style }
 import ./election { Election, Votes }
+import ./exhibit { Exhibit }
 import ./palette { Palette }
 import ./party_view { mark_glyph }
 import ./plan { District, Plan }
@@ -85,7 +87,7 @@ table line_glyph(up: Bool, down: Bool, left: Bool, right: Bool) -> Str? {
   true  | true  | true  | true  => "┼"
 }
 
-pub data Scene {
+data Scene {
   plan: read Plan,
   stage: Stage,
   election: read Election,
@@ -113,7 +115,22 @@ fn Scene.fills(self) -> List<Color> {
   fills
 }
 
-pub fn draw(edit frame: Frame, scene: Scene, scale: Scale) {
+// Shows one of the exhibit's maps, in an element that's just as wide.
+pub fn show(
+  state: Exhibit,
+  plan: Plan,
+  scale: Scale,
+  colors: Palette,
+  stage: Stage = :settled,
+  has_letters: Bool = false,
+) {
+  requirements = state.walk.requirements
+  scene = Scene { plan, stage, election: state.election, requirements, colors, has_letters }
+  (width, _) = scale.map_size(plan.town)
+  ui.canvas(width: :fixed(width), (edit frame) => draw(edit frame, scene, scale))
+}
+
+fn draw(edit frame: Frame, scene: Scene, scale: Scale) {
   town = scene.plan.town
   fills = scene.fills()
   (columns, rows) = scale.map_size(town)

@@ -5,7 +5,7 @@ import ./chart_view
 import ./exhibit { Event, Exhibit }
 import ./extremes_view
 import ./figures_view
-import ./map_view { Scale, Scene }
+import ./map_view { Scale }
 import ./palette { Palette }
 import ./party_view
 import ./plan { Plan, tolerance_percent }
@@ -149,18 +149,8 @@ fn centered(width: Size, children: fn()) {
 }
 
 fn map_page(state: Exhibit, plan: Plan, stage: Stage, scale: Scale, colors: Palette) {
-  scene = Scene {
-    plan,
-    stage,
-    election: state.election,
-    requirements: state.walk.requirements,
-    colors,
-    has_letters: state.shows_figures,
-  }
-
-  (width, _) = scale.map_size(plan.town)
   ui.row(height: :fill, gap: 1, () => {
-    ui.canvas(width: :fixed(width), (edit frame) => map_view.draw(edit frame, scene, scale))
+    map_view.show(state, plan, scale, colors, stage, has_letters: state.shows_figures)
     ui.column(width: :fill, () => {
       result_view.show(state.election, plan)
       ui.label("")
