@@ -5,10 +5,10 @@ import ./chart_view
 import ./exhibit { Event, Exhibit }
 import ./extremes_view
 import ./figures_view
+import ./footer_view
 import ./map_view { Scale }
 import ./palette { Palette }
-import ./party_view
-import ./plan { Plan, tolerance_percent }
+import ./plan { Plan }
 import ./result_view
 import ./shelf_view
 import ./walk { Stage }
@@ -131,7 +131,7 @@ fn layout(state: Exhibit, setup: Setup, columns: Size, rows: Size) -> Bool {
       :samples => shelf_view.show(state.tally, state.shelf)
     })
 
-    footer(state, setup)
+    footer_view.show(state, setup.is_unattended)
   })
 
   true
@@ -186,64 +186,4 @@ fn narration(state: Exhibit) -> Text {
       :settled => "No voter has moved or changed sides."
     }
   }
-}
-
-fn footer(state: Exhibit, setup: Setup) {
-  muted = palette.ink(palette.muted)
-
-  // On the extremes, the captions leave room for only one of these lines.
-  is_extremes = state.page is :extremes
-  if not is_extremes or state.notice is none {
-    ui.label(if state.page is :samples { "" } else { party_view.legend }, style: muted)
-  }
-
-  if not is_extremes or state.notice is not none { rule_line(state) }
-
-  requirements = state.walk.requirements
-  key_hints([
-    ("c", "compact: {if requirements.favors_compact { "on" } else { "off" }}"),
-    ("n", "whole: {requirements.kept_whole?.name else "none"}"),
-    ("s", "start: {state.start().name}"),
-    ("m", "start here"),
-    ("+-", state.pace.name),
-  ])
-
-  var hints: List<(Text, Text)> = [
-    ("space", if state.is_paused { "resume" } else { "pause" }),
-    ("v", if state.page is :starting_map { "back" } else { "view start" }),
-    ("t", if state.page is :samples { "back" } else { "table" }),
-    ("0-7", "examples"),
-    ("e", if state.page is :extremes { "back" } else { "extremes" }),
-    ("d", if state.shows_figures and state.page.has_one_map() { "chart" } else { "figures" }),
-  ]
-
-  if not setup.is_unattended { hints.push(("q", "quit")) }
-  key_hints(hints)
-}
-
-// Gives the rules of every map, or else the one that stood in the last key's way.
-fn rule_line(state: Exhibit) {
-  text: Text = match state.notice {
-    none => "Lines ignore votes. Districts stay connected and within {tolerance_percent}% of equal population."
-    some(:example_not_taken) =>
-      "Votes pick the examples, and lines must ignore votes. Use m on the live map."
-    some(:yours_splits(neighborhood)) => "Yours splits {neighborhood.name}, which has to stay whole, so the start is {state.start().name}."
-  }
-
-  ui.label(
-    text,
-    style: palette.ink(if state.notice is none { palette.muted } else { palette.start }),
-  )
-}
-
-fn key_hints(hints: [(Text, Text)]) {
-  ui.row(
-    gap: 2,
-    () => for (key, action) in hints {
-      ui.row(gap: 1, () => {
-        ui.label(key, style: palette.bold_ink(palette.text))
-        ui.label(action, style: palette.ink(palette.muted))
-      })
-    },
-  )
 }
