@@ -2,10 +2,12 @@
 import bytes { encode_to, try_decode }
 import extra/term_ui as ui
 import ./chart_view
+import ./content
 import ./exhibit { Event, Exhibit }
 import ./extremes_view
 import ./figures_view
 import ./footer_view
+import ./heading_view
 import ./map_view { Scale }
 import ./palette { Palette }
 import ./plan { Plan }
@@ -119,13 +121,11 @@ fn layout(state: Exhibit, setup: Setup, columns: Size, rows: Size) -> Bool {
   }
 
   centered(min(columns, max_width), () => {
-    heading(state)
-    ui.column(height: :fixed(page_rows), () => match state.page {
+    heading_view.show(state)
+    ui.column(height: :fixed(page_rows), () => match content.of(state) {
       :starting_map => map_page(state, state.start().plan, :settled, scale, setup.colors)
-      :example(seats) if state.gallery.example(seats) is some(example) =>
-        map_page(state, example.plan, :settled, scale, setup.colors)
-      // The live map stands in for an example until its result comes up.
-      :live_map | :example(_) =>
+      :example(example) => map_page(state, example.plan, :settled, scale, setup.colors)
+      :live_map | :awaited_example(_) =>
         map_page(state, state.walk.plan, state.visible_stage(), scale, setup.colors)
       :extremes => extremes_view.show(state, scale, setup.colors)
       :samples => shelf_view.show(state.tally, state.shelf)
@@ -161,29 +161,4 @@ fn map_page(state: Exhibit, plan: Plan, stage: Stage, scale: Scale, colors: Pale
       }
     })
   })
-}
-
-fn heading(state: Exhibit) {
-  ui.row(gap: 2, () => {
-    ui.label("The Restless District Map", style: palette.bold_ink(palette.text))
-    ui.label(narration(state), style: palette.ink(palette.muted))
-  })
-}
-
-fn narration(state: Exhibit) -> Text {
-  match state.page {
-    :starting_map => "This is the starting map, {state.start().name}."
-    :example(seats) if state.gallery.example(seats) is some(example) =>
-      "Map {example.number.with_commas()}, picked for result and short border."
-    :example(seats) => "So far, no map in this sample has Amber winning {seats}."
-    :extremes => "Extremes under \"{state.tally.requirements.title()}\"."
-    :samples => "Samples side by side."
-    :live_map if state.is_paused => "Paused."
-    :live_map if state.pace is :racing => "Racing through the maps…"
-    :live_map => match state.walk.stage {
-      :merged(_) => "Two neighboring districts merge…"
-      :split(_) => "…and split again along a new border."
-      :settled => "No voter has moved or changed sides."
-    }
-  }
 }
