@@ -7,19 +7,7 @@ import ./map_view { Scale }
 import ./palette { Palette }
 import ./party_view
 import ./tally { Tally }
-import ./town { Town }
 import ./view_parts { maps_in_words }
-
-// The columns between the maps, with a blank one on each side of the words there.
-const min_middle_columns = 14
-const max_middle_columns = 32
-
-// The narrow scale fits any window that has room for a single map.
-pub fn largest_scale(town: Town, columns: Int, rows: Int) -> Scale {
-  map_view.largest_scale(town, (columns - min_middle_columns) / 2, rows) else map_view.narrow_scale
-}
-
-pub fn max_width(map_columns: Size) -> Size { 2 * map_columns + max_middle_columns }
 
 // It takes one row more than its maps do, for their captions.
 pub fn show(state: Exhibit, scale: Scale, colors: Palette) {
