@@ -37,16 +37,23 @@ pub data Setup { colors: Palette, is_unattended: Bool }
 
 // This runs again after every key or timer, so it changes the state only inside a handler.
 pub fn show(edit state: Exhibit, setup: Setup) {
-  var has_room = false
   ui.column(height: :fill, style: palette.ink(palette.text), () => {
     ui.with_size((columns, rows) => {
       layout.show(state, setup.colors, setup.is_unattended, columns, rows)
-      has_room = layout.has_room(state, columns, rows)
+
+      // The idle timer has to see each key before the key's handler takes it.
+      handle_timers(edit state, setup)
+      handle_keys(edit state, setup, has_room: layout.has_room(state, columns, rows))
     })
   })
+}
 
+fn handle_timers(edit state: Exhibit, setup: Setup) {
   if not state.is_paused and ui.every("beat", state.pace.beat) { state.apply(:beat) }
   if setup.is_unattended and has_been_left_alone() { state.apply(:left_alone) }
+}
+
+fn handle_keys(edit state: Exhibit, setup: Setup, has_room: Bool) {
   for (key, event) in keys {
     // A window that's too small shows no map to take.
     if is_typed(key) and (has_room or event is not :take_map) { state.apply(event) }
