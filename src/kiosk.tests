@@ -45,6 +45,11 @@ pub fn Kiosk.districts(edit self) -> Districts { @drawn_map().districts }
 // Returns the chart's counts, for Amber winning 0 to 7 districts.
 pub fn Kiosk.counts(edit self) -> List<Int> { @read_screen().chart().map(row => row.count) }
 
+// Returns just the map of an 80 by 24 screen, without the text around it.
+pub fn map_in(screen: Str) -> List<List<Char>> {
+  screen.lines()[1..20].map(line => copy line.pad_end(49).char_list()[..49])
+}
+
 pub fn Kiosk.has_quit(self) -> Bool { @session.has_quit() }
 
 // These three take effect in the next frame.

@@ -1,12 +1,9 @@
 // The exhibit's view, which lays out the screen, and turns keys and timers into events.
-import bytes { encode_to, try_decode }
 import extra/term_ui as ui
 import ./exhibit { Event, Exhibit }
+import ./idle_timer
 import ./layout
 import ./palette { Palette }
-
-// How long an unattended exhibit waits for another key before it goes back to the live map.
-const idle_time = 2m
 
 // = shares a key with +, and saves the visitor from holding Shift.
 const keys: List<(Char, Event)> = [
@@ -50,7 +47,7 @@ pub fn show(edit state: Exhibit, setup: Setup) {
 
 fn handle_timers(edit state: Exhibit, setup: Setup) {
   if not state.is_paused and ui.every("beat", state.pace.beat) { state.apply(:beat) }
-  if setup.is_unattended and has_been_left_alone() { state.apply(:left_alone) }
+  if setup.is_unattended and idle_timer.has_been_left_alone() { state.apply(:left_alone) }
 }
 
 fn handle_keys(edit state: Exhibit, setup: Setup, has_room: Bool) {
@@ -65,25 +62,6 @@ fn handle_keys(edit state: Exhibit, setup: Setup, has_room: Bool) {
   } else if is_typed('q') {
     ui.quit()
   }
-}
-
-// Returns true once, when no key has come for `idle_time`. Call it before any key's handler, since
-// it doesn't see a key that an earlier one has taken.
-fn has_been_left_alone() -> Bool {
-  var is_due = false
-  ui.with_state("idle", "", 0, try_decode<Int>, encode_to<Int>, (edit key_count) => {
-    // A key that the library has no name for, such as the keypad's 5, is `:unknown`. Unlike
-    // `intercept_keys`, this sees those too.
-    ui.on_event(event => {
-      if event is :key(_, _) | :paste(_) | :unknown(_) { key_count += 1 }
-      false
-    })
-
-    // A new name begins a new timer.
-    is_due = ui.after("key {key_count}", idle_time)
-  })
-
-  is_due
 }
 
 // A capital counts as its small letter, since a visitor may have left Caps Lock on.
