@@ -79,8 +79,8 @@ pub type Exhibit {
 
   claim @tally.counts.sum() == @walk.visited.size
 
-  // The marked result is that of the chosen starting map, which is where this walk began.
-  claim @walk.visited.size > 0 and identical(@walk.visited[0], @starts.current().plan)
+  // The marked result is that of the starting map that's in use, which is where this walk began.
+  claim @walk.visited.size > 0 and identical(@walk.visited[0], @starts.map_in_use().plan)
   claim @tally.start_seats
     == @election.amber_majorities(@walk.visited[0], @walk.visited[0].town.district_count)
 
@@ -170,7 +170,8 @@ fn first_gallery(walk: Walk, election: Election) -> Gallery {
   gallery
 }
 
-pub fn Exhibit.start(self) -> read StartingMap { @starts.current() }
+// Returns the starting map that's in use, which isn't the chosen one while Wards stands in.
+pub fn Exhibit.start(self) -> read StartingMap { @starts.map_in_use() }
 
 // Returns the examples of Amber's fewest seats and of its most, which may be the same one.
 pub fn Exhibit.extremes(self) -> (Example, Example) {
@@ -251,9 +252,10 @@ pub fn Exhibit.apply(edit self, event: Event) {
   // these, the proofs that compare two exhibits needn't look at the code below.
   claim @neighborhoods == old @neighborhoods
   claim identical(@starts, match event {
-    :next_start => (old @starts).next()
-    :next_neighborhood => (old @starts).allowed_by(@walk.requirements)
-    :take_map if old @page.offers_its_map() => (old @starts).with_yours((old self).offered_map())
+    :next_start => (old @starts).with_next_chosen()
+    :next_neighborhood => (old @starts).with_requirements(@walk.requirements)
+    :take_map if old @page.offers_its_map() =>
+      (old @starts).with_yours_chosen((old self).offered_map())
     else => old @starts
   })
 
@@ -307,13 +309,13 @@ pub fn Exhibit.apply(edit self, event: Event) {
     :slower => @pace = Pace.all.get(Int(@pace) - 1) else @pace
     :next_start => {
       if @starts.next_skips_yours() { @notice = why_yours_is_barred(@walk.requirements) }
-      @begin_again(@starts.next(), @walk.requirements)
+      @begin_again(@starts.with_next_chosen(), @walk.requirements)
     }
     :take_map if @page.offers_its_map() => @start_from(@offered_map())
     :take_map => if @page is :example(_) { @notice = :example_not_taken }
     :next_neighborhood => {
       @begin_again(@starts, Requirements { ..@walk.requirements, kept_whole: @next_neighborhood() })
-      if @starts.has_stand_in() { @notice = why_yours_is_barred(@walk.requirements) }
+      if @starts.is_stand_in_used() { @notice = why_yours_is_barred(@walk.requirements) }
     }
     :toggle_compact => @begin_again(@starts, Requirements {
       ..@walk.requirements,
@@ -323,7 +325,7 @@ pub fn Exhibit.apply(edit self, event: Event) {
 }
 
 spec fn Exhibit.begins_at_yours(self, taken: Plan) -> Bool {
-  @starts.is_at_yours()
+  @starts.slot_in_use() is :yours
     and @starts.yours is some(yours)
     and identical(yours.plan, taken)
     and identical(@walk.visited, [taken])
@@ -335,7 +337,7 @@ fn Exhibit.offered_map(self) -> read Plan {
 }
 
 fn Exhibit.start_from(edit self, take plan: Plan) {
-  @begin_again(@starts.with_yours(plan), @walk.requirements)
+  @begin_again(@starts.with_yours_chosen(plan), @walk.requirements)
 }
 
 // Goes through the neighborhoods in order, and then to none.
@@ -372,14 +374,14 @@ fn Exhibit.begin_again(edit self, starts: Starts, requirements: Requirements) {
   claim every earlier in old @shelf.tallies { @shelf.has_as_large_as(earlier) }
 
   @shelf.keep(@tally)
-  @starts = starts.allowed_by(requirements)
-  @walk.restart(@starts.current().plan, requirements, @starts.pair_order())
+  @starts = starts.with_requirements(requirements)
+  @walk.restart(@starts.map_in_use().plan, requirements, @starts.pair_order())
   @tally = first_tally(@walk, @election)
   @gallery = first_gallery(@walk, @election)
 }
 
 fn restarted(take walk: Walk, starts: Starts, requirements: Requirements) -> Walk {
-  walk.restart(starts.current().plan, requirements, starts.pair_order())
+  walk.restart(starts.map_in_use().plan, requirements, starts.pair_order())
   walk
 }
 
@@ -394,7 +396,7 @@ pub fn a_chosen_start_lasts(take state: Exhibit, choice: Event, later: [Event]) 
   chosen = copy state.start()
   for event in later {
     // Only the start changes with the requirements, and never the choice.
-    invariant state.starts.has_chosen(chosen)
+    invariant state.starts.is_chosen(chosen)
 
     if event.chooses_start(state.page) { break }
     state.apply(event)

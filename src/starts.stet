@@ -1,17 +1,29 @@
-// The maps that a walk can begin from, and which of them is chosen.
+// The maps that a walk can begin from. One of them is *chosen*, by the visitor, and one is *in use*
+// as the start. They're the same map, except while Yours is chosen and splits the neighborhood that
+// has to stay whole. The town's first map then *stands in* for it.
 import ./plan { Plan, StartingMap }
 import ./redraw { PairOrder }
 import ./requirements { Requirements, keeps_whole }
 
+// Names a starting map. The town's are named by their position.
+pub type Slot = town(Size) | yours
+
+const first_slot: Slot = :town(0)
+const stand_in = first_slot
+
 pub type Starts {
   pub readonly from_town: List<StartingMap>,
-  // The map that the visitor last took from the screen. It comes after the town's.
+  // The map that the visitor last took from the screen.
   pub readonly yours: StartingMap? = none,
-  // The position of the map that the visitor chose. No requirement changes it.
-  pub readonly choice: Size = 0,
+  // No requirement changes the visitor's choice.
+  pub readonly chosen_slot: Slot = first_slot,
   // Unlike the town's maps, Yours may split the neighborhood that has to stay whole.
   pub readonly is_yours_barred: Bool = false,
-} where from_town.size > 0 and choice < from_town.size + if yours is none { 0 } else { 1 }
+}
+  where from_town.size > 0 and match chosen_slot {
+    :town(position) => position < from_town.size
+    :yours => yours is not none
+  }
 
 pub fn Starts.new(take from_town: List<StartingMap>) -> Starts {
   require not from_town.is_empty()
@@ -19,64 +31,77 @@ pub fn Starts.new(take from_town: List<StartingMap>) -> Starts {
   Starts { from_town }
 }
 
-// Whether the visitor chose Yours, and the town's first map is the start in its place.
-pub fn Starts.has_stand_in(self) -> Bool { @choice == @from_town.size and @is_yours_barred }
-
-// Where the map that's the start now comes in the order.
-pub fn Starts.position(self) -> Size {
-  if @has_stand_in() { 0 } else { @choice }
+pub spec fn Starts.is_chosen(self, map: StartingMap) -> Bool {
+  match @chosen_slot {
+    :town(position) => identical(@from_town.get(position), some(map))
+    :yours => identical(@yours, some(map))
+  }
 }
 
-pub fn Starts.is_at_yours(self) -> Bool { @position() == @from_town.size }
+pub fn Starts.is_stand_in_used(self) -> Bool { @chosen_slot is :yours and @is_yours_barred }
 
-pub fn Starts.current(self) -> read StartingMap {
-  if @is_at_yours() and @yours is some(yours) { yours } else { @from_town[@position()] }
+pub fn Starts.slot_in_use(self) -> Slot {
+  if @is_stand_in_used() { stand_in } else { @chosen_slot }
 }
 
-pub spec fn Starts.has_chosen(self, map: StartingMap) -> Bool {
-  identical(if @choice == @from_town.size { @yours } else { @from_town.get(@choice) }, some(map))
+pub fn Starts.map_in_use(self) -> read StartingMap {
+  claim never panics
+
+  match @slot_in_use() {
+    :town(position) => @from_town[position]
+    :yours => @yours else panic("Yours is chosen, but no map was taken")
+  }
 }
 
 // The same map can be taken with its districts numbered in different ways, and a seed has to draw
 // the same maps from each. The town's maps have just one numbering, which their seeds rely on.
 pub fn Starts.pair_order(self) -> PairOrder {
-  if @is_at_yours() { :by_place } else { :by_number }
+  if @slot_in_use() is :yours { :by_place } else { :by_number }
+}
+
+// The maps go round in this order: the town's, and then Yours if there is one.
+fn Starts.next_slot(self) -> Slot {
+  match @slot_in_use() {
+    :town(position) if position + 1 < @from_town.size => :town(position + 1)
+    :town(_) if @yours is not none => :yours
+    :town(_) | :yours => first_slot
+  }
 }
 
 // Whether the next map would be Yours, if that weren't barred.
-pub fn Starts.next_skips_yours(self) -> Bool {
-  @is_yours_barred and @position() == @from_town.size - 1
-}
+pub fn Starts.next_skips_yours(self) -> Bool { @next_slot() is :yours and @is_yours_barred }
 
-// Chooses the map after the one that's the start now, or the first after the last.
-pub fn Starts.next(self) -> Starts {
-  claim not result.has_stand_in()
-  claim if @is_at_yours()
-      or ((@yours is none or @is_yours_barred) and @position() == @from_town.size - 1) {
-    result.choice == 0
-  } else {
-    result.choice == @position() + 1
+// Chooses the map after the one that's in use, or the first after the last.
+pub fn Starts.with_next_chosen(self) -> Starts {
+  claim not result.is_stand_in_used()
+  claim match @slot_in_use() {
+    :yours => result.chosen_slot is :town(0)
+    :town(position) if position < @from_town.size - 1 => result.chosen_slot == :town(position + 1)
+    :town(_) if @yours is none or @is_yours_barred => result.chosen_slot is :town(0)
+    :town(_) => result.chosen_slot is :yours
   }
 
-  count = @from_town.size + if @yours is none or @is_yours_barred { 0 } else { 1 }
-  Starts { ..self, choice: (@position() + 1) % count }
+  Starts { ..self, chosen_slot: if @next_skips_yours() { first_slot } else { @next_slot() } }
 }
 
 // Chooses this plan as Yours, in place of any earlier one.
-pub fn Starts.with_yours(self, take plan: Plan) -> Starts {
+pub fn Starts.with_yours_chosen(self, take plan: Plan) -> Starts {
   Starts {
     ..self,
     yours: StartingMap { name: "Yours", plan },
-    choice: @from_town.size,
+    chosen_slot: :yours,
     is_yours_barred: false,
   }
 }
 
 // Bars Yours if it doesn't meet these requirements, and lets it back if it does.
-pub fn Starts.allowed_by(self, requirements: Requirements) -> Starts {
-  claim result.is_in_step_with(requirements) and result.choice == @choice
-  claim result.position()
-    == if @choice == @from_town.size and result.is_yours_barred { 0 } else { @choice }
+pub fn Starts.with_requirements(self, requirements: Requirements) -> Starts {
+  claim result.is_in_step_with(requirements) and result.chosen_slot == @chosen_slot
+  claim if @chosen_slot is :yours and result.is_yours_barred {
+    result.slot_in_use() is :town(0)
+  } else {
+    result.slot_in_use() == @chosen_slot
+  }
 
   Starts { ..self, is_yours_barred: @yours is some(yours) and not requirements.allow(yours.plan) }
 }
