@@ -28,61 +28,25 @@ fn Event.begins_again(self, page: Page) -> Bool {
 // the live map stands in for one, so to start from either would let them sway the lines.
 fn Page.offers_its_map(self) -> Bool { self is :live_map | :starting_map }
 
+// The claims go from what never changes, through the requirements, the starting maps and the
+// samples, to what's shown. All that leads to later maps follows from the event, and never from the
+// votes, so the proofs about whole runs needn't look at the code.
 pub fn Exhibit.apply(edit self, event: Event) {
-  // No voter moves or changes sides.
+  // No voter moves or changes sides, and the town's starting maps and neighborhoods never change.
   claim identical(@election, old @election)
-
-  // The town's starting maps never change.
   claim identical(@starts.from_town, old @starts.from_town)
-
-  // Yours is the very map that was taken, and the walk begins there. It stays until another is.
-  claim match (event, old @page) {
-    (:take_map, :live_map) => @begins_at_yours(old @walk.plan)
-    (:take_map, :starting_map) => @begins_at_yours(old @walk.visited[0])
-    else => identical(@starts.yours, old @starts.yours)
-  }
-
-  // Maps that were drawn under other requirements are never carried over.
-  claim if @walk.requirements != old @walk.requirements {
-    identical(@walk.visited, [@start().plan])
-  }
+  claim @neighborhoods == old @neighborhoods
 
   // A requirement stands until the visitor changes that very one.
-  claim event is :next_neighborhood
-    or @walk.requirements.kept_whole == old @walk.requirements.kept_whole
   claim (event is :toggle_compact)
     == (@walk.requirements.favors_compact != old @walk.requirements.favors_compact)
-
-  // Only a choice of requirement or starting map ends a sample, and only time adds to one.
-  claim if event.begins_again(old @page) {
-    identical(@walk.visited, [@start().plan])
-  } else if event is :beat and not old @is_paused {
-    identical(@walk, (old @walk).after(@pace.stages_per_beat))
+  claim if event is :next_neighborhood {
+    @walk.requirements.kept_whole == (old self).next_neighborhood()
   } else {
-    identical(@walk, old @walk) and @tally == old @tally
+    @walk.requirements.kept_whole == old @walk.requirements.kept_whole
   }
 
-  // A sample is put away just as it was last charted, and gives way only to one that's as large.
-  claim event.begins_again(old @page) or @shelf.tallies == old @shelf.tallies
-  claim every kept in @shelf.tallies { kept == old @tally or (old @shelf.tallies).has(kept) }
-  claim every earlier in old @shelf.tallies { @shelf.has_as_large_as(earlier) }
-  claim if event.begins_again(old @page) and old @walk.visited.size > 1 {
-    @shelf.has_as_large_as(old @tally)
-  }
-
-  // Turning to a page, or to the figures, changes nothing but what's shown.
-  claim if event is :toggle_page(_) | :toggle_figures {
-    identical(self, Exhibit {
-      ..old self,
-      page: @page,
-      shows_figures: @shows_figures,
-      notice: none,
-    })
-  }
-
-  // The rest of what leads to later maps follows from the event, and never from the votes. With
-  // these, the proofs that compare two exhibits needn't look at the code below.
-  claim @neighborhoods == old @neighborhoods
+  // Only the visitor chooses a starting map, and only a neighborhood bars Yours or lets it back.
   claim identical(@starts, match event {
     :next_start => (old @starts).with_next_chosen()
     :next_neighborhood => (old @starts).with_requirements(@walk.requirements)
@@ -91,6 +55,38 @@ pub fn Exhibit.apply(edit self, event: Event) {
     else => old @starts
   })
 
+  // Yours is the very map that was taken, and the walk begins there. It stays until another is.
+  claim match (event, old @page) {
+    (:take_map, :live_map) => @begins_at_yours(old @walk.plan)
+    (:take_map, :starting_map) => @begins_at_yours(old @walk.visited[0])
+    else => identical(@starts.yours, old @starts.yours)
+  }
+
+  // A choice of requirement or starting map begins a sample. That has just its starting map, so no
+  // map is carried over. The last sample is put away, unless it never left its own starting map.
+  spec begins_sample = event.begins_again(old @page)
+  claim if begins_sample { identical(@walk.visited, [@start().plan]) }
+  claim if begins_sample {
+    identical(@walk, restarted(old @walk, @starts, @walk.requirements))
+  }
+
+  claim if begins_sample and old @walk.visited.size > 1 { @shelf.has_as_large_as(old @tally) }
+
+  // Nothing else ends a sample, and only time adds to one.
+  claim begins_sample or (@walk.seed == old @walk.seed and @shelf.tallies == old @shelf.tallies)
+  claim begins_sample
+    or if event is :beat and not old @is_paused {
+      identical(@walk, (old @walk).after(@pace.stages_per_beat))
+    } else {
+      identical(@walk, old @walk) and @tally == old @tally
+    }
+
+  // An earlier sample is just as it was last charted, and gives way only to one that's as large.
+  claim every kept in @shelf.tallies { kept == old @tally or (old @shelf.tallies).has(kept) }
+  claim every earlier in old @shelf.tallies { @shelf.has_as_large_as(earlier) }
+
+  // What's shown, and how fast. Being left alone brings back the live map and the chart, unpaused,
+  // at the steady pace.
   claim @page == match event {
     :toggle_page(page) if page != old @page => page
     :toggle_page(_) | :left_alone => Page.live_map
@@ -98,7 +94,9 @@ pub fn Exhibit.apply(edit self, event: Event) {
     else => old @page
   }
 
-  claim event is :toggle_figures | :left_alone or @shows_figures == old @shows_figures
+  claim event is :toggle_figures
+    or @shows_figures == (event is not :left_alone and old @shows_figures)
+  claim @is_paused == (event is not :left_alone and (event is :toggle_pause) != old @is_paused)
   claim @pace == match event {
     :faster => Pace.all.get(Int(old @pace) + 1) else old @pace
     :slower => Pace.all.get(Int(old @pace) - 1) else old @pace
@@ -106,25 +104,15 @@ pub fn Exhibit.apply(edit self, event: Event) {
     else => old @pace
   }
 
-  claim @is_paused == (event is not :left_alone and (event is :toggle_pause) != old @is_paused)
-  claim if event is :next_neighborhood {
-    @walk.requirements.kept_whole == (old self).next_neighborhood()
-  }
-
-  claim if event.begins_again(old @page) {
-    identical(@walk, restarted(old @walk, @starts, @walk.requirements))
-  } else {
-    @walk.seed == old @walk.seed
-  }
-
-  // An exhibit that's left alone goes back to drawing maps, in view, and nothing else changes.
-  claim if event is :left_alone {
+  // Turning to a page or to the figures, or being left alone, clears the notice, and changes
+  // nothing else but those four.
+  claim if event is :toggle_page(_) | :toggle_figures | :left_alone {
     identical(self, Exhibit {
       ..old self,
-      page: :live_map,
-      shows_figures: false,
-      pace: :steady,
-      is_paused: false,
+      page: @page,
+      shows_figures: @shows_figures,
+      is_paused: @is_paused,
+      pace: @pace,
       notice: none,
     })
   }
