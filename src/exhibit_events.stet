@@ -25,7 +25,7 @@ fn Event.begins_again(self, page: Page) -> Bool {
 }
 
 // Whether the visitor may start from the page's map. The votes pick an example, and decide how long
-// the live map stands in for one, so to start from either would let them sway the lines.
+// the live map shows on its page, so to start from either would let them sway the lines.
 fn Page.offers_its_map(self) -> Bool { self is :live_map | :starting_map }
 
 // The claims go from what never changes, through the requirements, the starting maps and the
@@ -104,8 +104,8 @@ pub fn Exhibit.apply(edit self, event: Event) {
     else => old @pace
   }
 
-  // Turning to a page or to the figures, or being left alone, clears the notice, and changes
-  // nothing else but those four.
+  // Turning to a page or to the figures, or being left alone, changes nothing else, except that it
+  // clears the notice.
   claim if event is :toggle_page(_) | :toggle_figures | :left_alone {
     identical(self, Exhibit {
       ..old self,
@@ -204,6 +204,7 @@ fn Exhibit.begin_again(edit self, starts: Starts, requirements: Requirements) {
   @gallery = first_gallery(@walk, @election)
 }
 
+// Only claims call this, since a claim can't call a method that edits the walk.
 fn restarted(take walk: Walk, starts: Starts, requirements: Requirements) -> Walk {
   walk.restart(starts.map_in_use().plan, requirements, starts.pair_order())
   walk

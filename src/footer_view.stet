@@ -26,7 +26,7 @@ pub fn show(state: Exhibit, is_unattended: Bool) {
 
 fn note(text: Str) { ui.label(text, style: palette.ink(palette.muted)) }
 
-// Says what stood in the last key's way, or gives the usual note if nothing did.
+// An explanation about m or Yours takes the place of the usual note.
 fn explanation_or_note(state: Exhibit, usual_note: Str) {
   notice = state.notice else return note(usual_note)
   ui.label(explanation(notice, state.start().name), style: palette.ink(palette.start))

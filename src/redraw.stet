@@ -106,11 +106,11 @@ fn find_split(plan: Plan, pair: Pair, requirements: Requirements, edit rng: Rng)
     if splits.size == wanted { break }
   }
 
-  splits.min_by(is_in_first => border_length(plan, pair, is_in_first))
+  splits.min_by(is_in_first => new_border_length(plan, pair, is_in_first))
 }
 
-// How many sides of blocks the border between the two parts runs along.
-fn border_length(plan: Plan, pair: Pair, is_in_first: [Bool]) -> Int {
+// How many sides of blocks lie between the two parts. The plan's other borders don't count.
+fn new_border_length(plan: Plan, pair: Pair, is_in_first: [Bool]) -> Int {
   var length = 0
   for block, neighbors in plan.town.neighbors {
     if not is_in_first[block] { continue }
