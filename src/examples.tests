@@ -27,6 +27,23 @@ fn expect_extremes(edit kiosk: Kiosk, captions: [Str; 2], maps: [Districts; 2]) 
   }
 }
 
+test "the example in README.md runs as it's shown there" {
+  var kiosk = Kiosk(seed: 7)
+  votes = "● Amber 7,944  ▲ Teal 7,762"
+  expect kiosk.press("5").contains("So far, no map in this sample has Amber winning 5.")
+
+  example = kiosk.leave(30s)
+  expect example.contains("Map 24, picked for result and short border.")
+  expect example.contains("Amber 5 ● ● ● ● ● ▲ ▲ 2 Teal") and example.contains(votes)
+
+  start = kiosk.press("v")
+  expect start.contains("This is the starting map, Wards.")
+  expect start.contains("Amber 3 ● ● ● ▲ ▲ ▲ ▲ 4 Teal") and start.contains(votes)
+
+  kiosk.press("q")
+  expect kiosk.has_quit()
+}
+
 test "a digit shows the example of its result, and then goes back to the live map" {
   var kiosk = Kiosk(seed: 7)
   live = kiosk.pause_at(20)
