@@ -129,7 +129,7 @@ To check all of this, run `stet prove --thorough`, and then `stet test --thoroug
 | *_view, view_parts, palette | Each part of the screen with its wording, the pieces that they share, and the colors |
 | main, keyboard | The options and the terminal, ending a paste that has no end, and letting nothing swallow Ctrl-C |
 
-A module's tests are in the .tests file of the same name. These others span several modules:
+A module's tests are in the module itself, or in the .tests file of the same name. These others span several modules:
 
 | .tests files in src/ | What they have |
 |-|-|
